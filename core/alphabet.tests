@@ -1,0 +1,61 @@
+import ./sample_tables { sample_tables }
+import ./wire { hex }
+
+fn decoded(coding: Coding, parts: [[u8]]) -> Text {
+  bodies = parts.map(codes => Body { languages: Languages {}, codes })
+  Alphabet(sample_tables()).decode(coding, bodies)
+}
+
+test "septets are looked up in the supplied tables" {
+  expect decoded(:seven_bit, [hex("0001351b651b28")]) == "@£5€\{"
+}
+
+test "an escape with no character of its own falls back as the standard says" {
+  expect decoded(:seven_bit, [hex("1b411b1b65")]) == "A e"
+}
+
+test "what isn't a character is marked" {
+  expect decoded(:seven_bit, [hex(each("4102", "411b02", "411b"))]) == "A\u{fffd}"
+  expect decoded(:sixteen_bit, [hex(each("004100", "0041d83d", "0041de00"))]) == "A\u{fffd}"
+}
+
+test "each part is read in its own languages" {
+  codes = hex("071b53")
+  bodies = [(0, 0), (1, 0), (0, 1)].map(((basic, extension)) => {
+    Body { languages: Languages { basic: u8(basic), extension: u8(extension) }, codes }
+  })
+
+  expect Alphabet(sample_tables()).decode(:seven_bit, bodies) == "ìSıSìŞ"
+}
+
+test "a character comes out whole wherever the parts are cut" {
+  samples = [
+    (Coding.seven_bit, hex("1b651b65351b1b1b28"), "€€5 \{"),
+    (Coding.sixteen_bit, hex("d83ddcb020acd83dde000041"), "💰€😀A"),
+  ]
+
+  for (coding, codes, text) in samples {
+    for first in 0..=codes.size {
+      for second in first..=codes.size {
+        expect decoded(coding, [codes[..first], codes[first..second], codes[second..]]) == text
+      }
+    }
+  }
+}
+
+test "any sixteen-bit text comes back, even a byte at a time" (text: Text) {
+  var units = List<u16>(), bytes = List<u8>()
+  units.extend_utf16(text)
+  for unit in units { bytes.put_be16(unit) }
+  expect decoded(:sixteen_bit, bytes.chunks(1).list()) == text
+}
+
+test "tables that can't be used are refused" {
+  var tables = sample_tables()
+  expect Alphabet(tables[..each(0, 1)]) fails :no_default
+  expect Alphabet(tables[1..]) fails :no_default
+  expect Alphabet(tables + [tables[1]]) fails :repeated(4)
+
+  tables[2].characters[5] = each(0xd800, 0xdfff)
+  expect Alphabet(tables) fails :surrogate(2)
+}
