@@ -1,1 +1,182 @@
-// Joins the parts of long text messages, for a gateway written in C.
+// Joins the parts of long text messages, for a gateway written in C. The gateway keeps the carrier
+// link and the clock: it pushes each part, and calls `expire` now and then.
+
+import ./core/alphabet { Alphabet, BadTables, Table }
+import ./core/draft { Draft, Fragment, Label, Segment }
+import ./core/times { is_within }
+import ./core/user_data { Refusal, UserData }
+
+pub data Settings {
+  // How long a message waits for its other parts, from when its first one arrives.
+  wait_ms: Int,
+}
+
+pub type BadSetup = wait_not_positive | tables(BadTables)
+
+// A part as the carrier delivered it. The library copies what it keeps.
+pub data Part {
+  sender: [u8],        // Senders are compared byte for byte.
+  arrived_at_ms: Int,  // This can be by any clock, so long as every call uses the same one.
+  coding_scheme: u8,   // TP-DCS.
+  has_header: Bool,    // TP-UDHI.
+  user_data: [u8],     // The length byte TP-UDL, and then TP-UD.
+}
+
+// Why a message stopped waiting for its parts.
+pub type Cause =
+  | expired
+  | conflict(u8)  // A different version of this part arrived, and began a new message.
+  | flushed
+
+pub data Incomplete {
+  cause: Cause,
+  gaps: List<u8>,             // The numbers of the missing parts, in order.
+  fragments: List<Fragment>,  // The text that did arrive, in order.
+}
+
+// Text is UTF-8, with no zero byte after it.
+pub type Content = whole(Text) | incomplete(Incomplete)
+
+pub data Message {
+  sender: List<u8>,
+  reference: u16?,   // A message that was sent in one piece has none.
+  total: u8,         // How many parts it was sent in.
+  began_at_ms: Int,  // When the first of them to be pushed arrived.
+  content: Content,
+}
+
+pub data Receipt {
+  is_retransmission: Bool,  // If this is true, the part was dropped.
+  messages: List<Message>,  // Those that had expired, and then those that the part ended.
+}
+
+// A timer isn't removed when its draft ends early, and is ignored when it comes up.
+data Timer { began_at: Int, label: Label }
+
+fn is_earlier(a: Timer, b: Timer) -> Bool { a.began_at < b.began_at }
+
+pub type Joiner {
+  settings: Settings,
+  alphabet: Alphabet,
+  drafts: Map<Label, Draft> = Map(),
+  timers: Heap<Timer> = Heap(),
+}
+
+// The tables are copied.
+export fn Joiner.new(settings: Settings, tables: [Table]) -> Joiner fails BadSetup {
+  if settings.wait_ms <= 0 { fail :wait_not_positive }
+  Joiner { settings, alphabet: Alphabet(tables) catch problem { fail :tables(problem) } }
+}
+
+// Takes one part, after expiring what was due when it arrived. A part that's refused changes
+// nothing.
+export fn Joiner.push(edit self, part: Part) -> Receipt fails Refusal {
+  UserData { coding, place, body } =
+    user_data.read(part.coding_scheme, part.has_header, part.user_data)
+  if part.sender.is_empty() { fail :no_sender }
+  if not @alphabet.knows(body.languages) { fail :unknown_language }
+
+  now = part.arrived_at_ms
+  var messages = @expire(now)
+  some(at) = place else {
+    content = Content.whole(@alphabet.decode(coding, [body]))
+    messages.push(Message {
+      sender: part.sender,
+      reference: none,
+      total: 1,
+      began_at_ms: now,
+      content,
+    })
+
+    return Receipt { is_retransmission: false, messages }
+  }
+
+  label = Label {
+    sender: part.sender,
+    reference: at.reference,
+    is_wide: at.is_wide,
+    total: at.total,
+    coding,
+  }
+
+  segment = Segment { label, number: at.number, body }
+  is_retransmission = @is_retransmission(segment)
+  if not is_retransmission { @accept(segment, now, edit messages) }
+  Receipt { is_retransmission, messages }
+}
+
+// Returns the messages whose wait is over, oldest first.
+export fn Joiner.expire(edit self, now_ms: Int) -> List<Message> {
+  var messages = List<Message>()
+  while @timers.peek() is some(next) and i128(next.began_at) + @settings.wait_ms <= now_ms {
+    timer = @timers.pop(is_earlier) else break
+    if @is_running(timer) { @give_up(timer.label, :expired, edit messages) }
+  }
+
+  messages
+}
+
+// Returns every message that's still waiting, oldest first. Call it before shutting down.
+export fn Joiner.flush(edit self) -> List<Message> {
+  var messages = List<Message>()
+  while @timers.pop(is_earlier) is some(timer) {
+    if @is_running(timer) { @give_up(timer.label, :flushed, edit messages) }
+  }
+
+  messages
+}
+
+// Returns how many messages are waiting for parts.
+export fn Joiner.waiting(self) -> Int { @drafts.size }
+
+fn Joiner.is_running(self, timer: Timer) -> Bool {
+  @drafts.get(timer.label) is some(draft) and draft.began_at == timer.began_at
+}
+
+fn Joiner.is_retransmission(self, segment: Segment) -> Bool {
+  @drafts.get(segment.label) is some(draft) and draft.segments.has(segment)
+}
+
+// Returns why `draft` has to end, if a part with this number and time begins a new message.
+fn reason_to_end(draft: Draft, number: u8, now: Int, wait: Int) -> Cause? {
+  if not is_within(wait, draft.began_at, now) { return :expired }  // The clock has stepped back.
+  if draft.has(number) { :conflict(number) } else { none }
+}
+
+fn Joiner.accept(edit self, take segment: Segment, now: Int, edit messages: List<Message>) {
+  if @drafts.get(segment.label) is some(earlier)
+      and reason_to_end(earlier, segment.number, now, @settings.wait_ms) is some(cause) {
+    @give_up(segment.label, cause, edit messages)
+  }
+
+  var draft = @drafts.swap_remove(segment.label) else @begin(segment.label, now)
+  draft.add(segment)
+  if draft.is_complete() {
+    messages.push(message_of(draft, :whole(draft.text(@alphabet))))
+  } else {
+    @drafts.put(copy draft.label, draft)
+  }
+}
+
+fn Joiner.begin(edit self, label: Label, now: Int) -> Draft {
+  @timers.push(Timer { began_at: now, label }, is_earlier)
+  Draft(label, now)
+}
+
+fn Joiner.give_up(edit self, label: Label, cause: Cause, edit messages: List<Message>) {
+  require @drafts.has(label)
+
+  draft = @drafts.swap_remove(label) else panic("it was just found")
+  incomplete = Incomplete { cause, gaps: draft.gaps(), fragments: draft.fragments(@alphabet) }
+  messages.push(message_of(draft, :incomplete(incomplete)))
+}
+
+fn message_of(draft: Draft, take content: Content) -> Message {
+  Message {
+    sender: draft.label.sender,
+    reference: draft.label.reference,
+    total: draft.label.total,
+    began_at_ms: draft.began_at,
+    content,
+  }
+}

@@ -2,10 +2,12 @@
 
 // Why a part wasn't accepted.
 pub type Refusal =
-  | wrong_length  // The length prefix is missing, or doesn't match the bytes after it.
-  | not_text      // The coding scheme is for binary or compressed data.
-  | bad_header    // The header overruns the part, or one of its elements has the wrong size.
-  | bad_number    // The part's number is zero, or is above the total.
+  | wrong_length      // The length prefix is missing, or doesn't match the bytes after it.
+  | not_text          // The coding scheme is for binary or compressed data.
+  | bad_header        // The header overruns the part, or one of its elements has the wrong size.
+  | bad_number        // The part's number is zero, or is above the total.
+  | no_sender         // The sender is empty, so different people's parts could be joined.
+  | unknown_language  // The header names a language whose table wasn't supplied.
 
 pub type Coding = seven_bit | sixteen_bit
 

@@ -1,0 +1,172 @@
+import ./core/sample_tables { sample_tables }
+import ./core/wire { hex, seven_bit, sixteen_bit }
+
+const wait = 100
+
+fn new_joiner() -> Joiner { Joiner(Settings { wait_ms: wait }, sample_tables()) }
+
+// Pushes user data that has a header.
+fn Joiner.push_data(edit self, at: Int, sender: Str, scheme: u8, data: [u8]) -> Receipt {
+  @push(Part {
+    sender: sender.bytes,
+    arrived_at_ms: at,
+    coding_scheme: scheme,
+    has_header: true,
+    user_data: data,
+  })
+}
+
+// Pushes a seven-bit part, and describes what came of it.
+fn Joiner.send(
+  edit self,
+  at: Int,
+  number: u8,
+  text: Str,
+  total: u8 = 2,
+  sender: Str = "ann",
+  reference: u8 = 7,
+) -> Text {
+  receipt = @push_data(at, sender, 0, seven_bit([0, 3, reference, total, number], text))
+  shown(receipt.messages) + if receipt.is_retransmission { "(dropped)" } else { "" }
+}
+
+fn shown(messages: [Message]) -> Text {
+  messages
+    .map(message => match message.content {
+      :whole(text) => text
+      :incomplete(Incomplete { cause, gaps, fragments, .. }) => {
+        text = fragments.map(run => run.text).join("|")
+        "{cause} {text}, lacks {gaps.map(gap => Int(gap))}"
+      }
+    })
+    .join("; ")
+}
+
+test "shuffled parts come out as one message" {
+  var joiner = new_joiner()
+  expect joiner.send(5, 3, "Wanjiku", total: 3) == "" and joiner.send(6, 1, "Send ", total: 3) == ""
+  expect joiner.waiting() == 1
+
+  receipt = joiner.push_data(7, "ann", 0, seven_bit(hex("0003070302"), "500 to "))
+  content = Content.whole("Send 500 to Wanjiku")
+  expect receipt.messages
+    == [Message { sender: "ann", reference: 7, total: 3, began_at_ms: 5, content }]
+  expect joiner.waiting() == 0 and joiner.expire(1000).is_empty()
+}
+
+test "a message with no reference is returned each time that it comes" {
+  var joiner = new_joiner()
+  data = seven_bit([], "BAL")
+  part = Part {
+    sender: "ann".bytes,
+    arrived_at_ms: 1,
+    coding_scheme: 0,
+    has_header: false,
+    user_data: data,
+  }
+
+  message = Message {
+    sender: "ann",
+    reference: none,
+    total: 1,
+    began_at_ms: 1,
+    content: :whole("BAL"),
+  }
+
+  for _ in 0..2 { expect joiner.push(part).messages == [message] }
+}
+
+test "senders who use the same reference are kept apart" {
+  var joiner = new_joiner()
+  expect joiner.send(0, 1, "a1") == "" and joiner.send(1, 2, "b2", sender: "bob") == ""
+  expect joiner.send(2, 1, "b1", sender: "bob") == "b1b2" and joiner.send(3, 2, "a2") == "a1a2"
+}
+
+test "another reference, width, total or coding is another message" {
+  var joiner = new_joiner()
+  expect joiner.send(0, 1, "a") == ""
+  for elements in ["0003080202", "080400070202", "0003070302"] {
+    expect joiner.push_data(1, "ann", 0, seven_bit(hex(elements), "x")).messages.is_empty()
+  }
+
+  expect joiner.push_data(1, "ann", 8, sixteen_bit(hex("0003070202"), "\0x")).messages.is_empty()
+  expect joiner.send(2, 2, "b") == "ab" and joiner.waiting() == 4
+}
+
+test "a character that's split between parts comes out whole" {
+  var joiner = new_joiner()
+  expect joiner.send(0, 2, "e5") == "" and joiner.send(1, 1, "Pay \u{1b}") == "Pay €5"
+
+  _ = joiner.push_data(2, "ann", 8, sixteen_bit(hex("0003090202"), hex("dcb0")))
+  expect shown(joiner.push_data(3, "ann", 8, sixteen_bit(hex("0003090201"), hex("d83d"))).messages)
+    == "💰"
+}
+
+test "a copy of a waiting part is dropped" {
+  var joiner = new_joiner()
+  expect joiner.send(0, 1, "a") == "" and joiner.send(1, 1, "a") == "(dropped)"
+  expect joiner.send(2, 2, "b") == "ab"
+}
+
+test "a conflicting part returns the old message and begins a new one" {
+  var joiner = new_joiner()
+  expect joiner.send(0, 1, "Send 50") == ""
+  expect joiner.send(60, 1, "Send 900") == "conflict(1) Send 50, lacks [2]"
+  expect joiner.expire(159).is_empty()
+  expect shown(joiner.expire(160)) == "expired Send 900, lacks [2]"
+}
+
+test "the wait runs from the first part to arrive" {
+  var joiner = new_joiner()
+  expect joiner.send(0, 4, "d", total: 5) == "" and joiner.send(99, 2, "b", total: 5) == ""
+  expect joiner.expire(99).is_empty()
+  expect shown(joiner.expire(100)) == "expired b|d, lacks [1, 3, 5]"
+}
+
+test "a part that's too late isn't joined, even if expire wasn't called" {
+  var joiner = new_joiner()
+  expect joiner.send(0, 1, "a") == "" and joiner.send(100, 2, "b") == "expired a, lacks [2]"
+}
+
+test "times that step back are joined only within the wait" {
+  var joiner = new_joiner()
+  expect joiner.send(500, 1, "a") == "" and joiner.send(401, 2, "b") == "ab"
+  expect joiner.send(500, 1, "c") == "" and joiner.send(400, 2, "d") == "expired c, lacks [2]"
+}
+
+test "one wild time doesn't stop later messages from joining or expiring" {
+  var joiner = new_joiner()
+  expect joiner.send(each(Int.max_value(), Int.min_value()), 1, "x", sender: "bob") == ""
+  _ = joiner.expire(0)
+  expect joiner.send(0, 1, "a") == "" and joiner.send(1, 2, "b") == "ab"
+  expect joiner.send(2, 1, "c") == "" and shown(joiner.expire(102)) == "expired c, lacks [2]"
+}
+
+test "flush returns what's waiting, oldest first" {
+  var joiner = new_joiner()
+  expect joiner.send(9, 1, "a") == "" and joiner.send(8, 2, "b", reference: 8) == ""
+  expect shown(joiner.flush()) == "flushed b, lacks [1]; flushed a, lacks [2]"
+  expect joiner.waiting() == 0
+}
+
+test "a part that's refused changes nothing" {
+  var joiner = new_joiner()
+  expect joiner.send(0, 1, "a") == ""
+  expect joiner.send(999, 2, "b", sender: "") fails :no_sender
+  expect joiner.send(999, 3, "b") fails :bad_number
+  for shift in ["240109", "250109"] {
+    expect joiner.push_data(
+      999,
+      "ann",
+      0,
+      seven_bit(hex("0003070202{shift}"), "b"),
+    ) fails :unknown_language
+  }
+
+  expect joiner.send(1, 2, "b") == "ab"
+}
+
+test "a setup that can't work is refused" {
+  expect Joiner(Settings { wait_ms: each(0, -1) }, sample_tables()) fails :wait_not_positive
+  expect Joiner(Settings { wait_ms: 1 }, []) fails :tables(:no_default)
+}
