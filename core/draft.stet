@@ -26,7 +26,7 @@ pub fn Draft.new(take label: Label, began_at: Int) -> Draft {
 pub fn Draft.has(self, number: u8) -> Bool { @segments.any(segment => segment.number == number) }
 
 pub fn Draft.add(edit self, take segment: Segment) {
-  require segment.label == @label, not @has(segment.number)
+  proved require segment.label == @label, not @has(segment.number)
 
   at = @segments.find_where(held => held.number > segment.number) else @segments.size
   @segments.insert(at, segment)
@@ -45,7 +45,7 @@ pub fn Draft.gaps(self) -> List<u8> {
 }
 
 pub fn Draft.text(self, alphabet: Alphabet) -> Text {
-  require @is_complete()
+  proved require @is_complete()
 
   @decode(alphabet, @segments)
 }

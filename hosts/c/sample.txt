@@ -1,0 +1,24 @@
+# ARRIVAL_MS SENDER CODING_SCHEME_HEX HAS_HEADER USER_DATA_HEX
+
+# A short message.
+1000 254700000001 00 0 05d3303bfd06
+
+# Two senders use reference 7 at once. One part comes twice, and a euro sign is split.
+2000 254700000001 00 1 150500030702026030d0fa1e065dc36e757a5d07
+2100 254700000002 00 1 120500030702019ce97619fe5e97c3a00d
+2200 254700000001 00 1 150500030702026030d0fa1e065dc36e757a5d07
+2300 254700000002 00 1 12050003070202ca32180b149e87ddf432
+2400 254700000001 00 1 12050003070201a8f57618b49ca341b11a
+
+# Sixteen-bit text with a wide reference, cut in the middle of an emoji.
+3000 254700000003 08 1 13060804012c0202dcb0002000730061006e0061
+3100 254700000003 08 1 17060804012c0201004100730061006e007400650020d83d
+
+# A part that was cut short, and a message that never gets its second part.
+4000 254700000003 00 1 10050003090302f26150bd5d6e
+4100 254700000003 00 1 0c050003090303d6e539fa0d
+4200 254700000003 00 1 1105000309030198697818244eb3d320
+
+# A reference is reused while its last message is still waiting.
+70000 254700000002 00 1 0f050003080201a8f5761854838100
+75000 254700000002 00 1 10050003080201a8f576189483c140

@@ -1,0 +1,18 @@
+#!/bin/sh
+# Builds the library and its caller in C, and checks what the caller prints.
+set -e
+
+stet build --lib c joiner.stet -o dist/c
+compile() {
+  cc -O2 -Wall -Wextra -Werror -iquote dist/c -iquote hosts/c "$1" dist/c/libjoiner.a -pthread -o "$2"
+}
+
+compile hosts/c/gateway.c dist/gateway
+dist/gateway < hosts/c/sample.txt > dist/sample.out
+diff -u test/sample.expected dist/sample.out
+
+for line in 'soon ann 00 0 00' '1 ann 00 2 00' '1 ann 00 0 0' '1 ann 00 0' '1 ann 00 0 00 00'; do
+  status=0
+  said=$(echo "$line" | dist/gateway 2>&1) || status=$?
+  [ "$status $said" = "1 line 1 isn't a part" ] || { echo "for '$line': $status $said"; exit 1; }
+done

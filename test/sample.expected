@@ -1,0 +1,9 @@
+254700000001: whole "Salio"
+line 9: dropped as a retransmission
+254700000002 #7: whole "Nimepokea €20, asante"
+254700000001 #7: whole "Tuma Ksh 1500 kwa Wanjiku"
+254700000003 #300: whole "Asante 💰 sana"
+line 18: refused, as its length is wrong
+254700000003 #9: expired, missing 2, 1-1 "Lipa bili ", 3-3 "kesho"
+254700000002 #8: conflict at part 1, missing 2, 1-1 "Tuma 50 "
+254700000002 #8: flushed, missing 2, 1-1 "Tuma 900 "
