@@ -3,15 +3,19 @@
 
 import ./core/alphabet { Alphabet, BadTables, Table }
 import ./core/draft { Draft, Fragment, Label, Segment }
+import ./core/recent { Recent }
 import ./core/times { is_within }
 import ./core/user_data { Refusal, UserData }
 
 pub data Settings {
   // How long a message waits for its other parts, from when its first one arrives.
   wait_ms: Int,
+  // How long after a part arrives a copy of it counts as a retransmission. It can't be less than
+  // the wait.
+  remember_ms: Int,
 }
 
-pub type BadSetup = wait_not_positive | tables(BadTables)
+pub type BadSetup = wait_not_positive | remember_less_than_wait | tables(BadTables)
 
 // A part as the carrier delivered it. The library copies what it keeps.
 pub data Part {
@@ -60,11 +64,13 @@ pub type Joiner {
   alphabet: Alphabet,
   drafts: Map<Label, Draft> = Map(),
   timers: Heap<Timer> = Heap(),
+  accepted: Recent<Segment, ()> = Recent.new(),
 }
 
 // The tables are copied.
 export fn Joiner.new(settings: Settings, tables: [Table]) -> Joiner fails BadSetup {
   if settings.wait_ms <= 0 { fail :wait_not_positive }
+  if settings.remember_ms < settings.wait_ms { fail :remember_less_than_wait }
   Joiner { settings, alphabet: Alphabet(tables) catch problem { fail :tables(problem) } }
 }
 
@@ -100,7 +106,7 @@ export fn Joiner.push(edit self, part: Part) -> Receipt fails Refusal {
   }
 
   segment = Segment { label, number: at.number, body }
-  is_retransmission = @is_retransmission(segment)
+  is_retransmission = @is_retransmission(segment, now)
   if not is_retransmission { @accept(segment, now, edit messages) }
   Receipt { is_retransmission, messages }
 }
@@ -113,6 +119,7 @@ export fn Joiner.expire(edit self, now_ms: Int) -> List<Message> {
     if @is_running(timer) { @give_up(timer.label, :expired, edit messages) }
   }
 
+  @accepted.sweep(now_ms)
   messages
 }
 
@@ -133,7 +140,9 @@ fn Joiner.is_running(self, timer: Timer) -> Bool {
   @drafts.get(timer.label) is some(draft) and draft.began_at == timer.began_at
 }
 
-fn Joiner.is_retransmission(self, segment: Segment) -> Bool {
+// If times have stepped back, a draft can outlast the memory of its own parts.
+fn Joiner.is_retransmission(self, segment: Segment, now: Int) -> Bool {
+  if @accepted.has(segment, now) { return true }
   @drafts.get(segment.label) is some(draft) and draft.segments.has(segment)
 }
 
@@ -149,6 +158,7 @@ fn Joiner.accept(edit self, take segment: Segment, now: Int, edit messages: List
     @give_up(segment.label, cause, edit messages)
   }
 
+  @accepted.put(segment, (), i128(now) + @settings.remember_ms)
   var draft = @drafts.swap_remove(segment.label) else @begin(segment.label, now)
   draft.add(segment)
   if draft.is_complete() {

@@ -1,9 +1,9 @@
 import ./core/sample_tables { sample_tables }
 import ./core/wire { hex, seven_bit, sixteen_bit }
 
-const wait = 100
+const settings = Settings { wait_ms: 100, remember_ms: 300 }
 
-fn new_joiner() -> Joiner { Joiner(Settings { wait_ms: wait }, sample_tables()) }
+fn new_joiner() -> Joiner { Joiner(settings, sample_tables()) }
 
 // Pushes user data that has a header.
 fn Joiner.push_data(edit self, at: Int, sender: Str, scheme: u8, data: [u8]) -> Receipt {
@@ -108,6 +108,36 @@ test "a copy of a waiting part is dropped" {
   expect joiner.send(2, 2, "b") == "ab"
 }
 
+test "a message that's sent again is dropped until it's forgotten" {
+  var joiner = new_joiner()
+  expect joiner.send(0, 1, "a") == "" and joiner.send(0, 2, "b") == "ab"
+  expect joiner.send(299, 1, "a") == "(dropped)" and joiner.send(299, 2, "b") == "(dropped)"
+  expect joiner.send(-5000, 1, "a") == "(dropped)" and joiner.waiting() == 0
+  expect joiner.send(300, 1, "a") == "" and joiner.send(300, 2, "b") == "ab"
+}
+
+test "a copy of an old part isn't joined to the next message on its reference" {
+  var joiner = new_joiner()
+  expect joiner.send(0, 1, "50 to ") == "" and joiner.send(1, 2, "Ali") == "50 to Ali"
+  expect joiner.send(2, 1, "900 to ") == ""
+  expect joiner.send(3, 2, "Ali") == "(dropped)" and joiner.send(4, 1, "50 to ") == "(dropped)"
+  expect joiner.send(5, 2, "Zawadi") == "900 to Zawadi"
+}
+
+test "a copy of an expired part is dropped" {
+  var joiner = new_joiner()
+  expect joiner.send(0, 1, "a") == ""
+    and joiner.send(150, 1, "a") == "expired a, lacks [2](dropped)"
+  expect joiner.waiting() == 0
+}
+
+test "a numbered message of one part is delivered once" {
+  var joiner = new_joiner()
+  expect joiner.send(0, 1, "a", total: 1) == "a" and joiner.send(1, 1, "a", total: 1) == "(dropped)"
+  expect joiner.send(2, 1, "b", total: 1) == "b"
+    and joiner.send(3, 1, "a", total: 1, sender: "bob") == "a"
+}
+
 test "a conflicting part returns the old message and begins a new one" {
   var joiner = new_joiner()
   expect joiner.send(0, 1, "Send 50") == ""
@@ -167,6 +197,8 @@ test "a part that's refused changes nothing" {
 }
 
 test "a setup that can't work is refused" {
-  expect Joiner(Settings { wait_ms: each(0, -1) }, sample_tables()) fails :wait_not_positive
-  expect Joiner(Settings { wait_ms: 1 }, []) fails :tables(:no_default)
+  tables = sample_tables()
+  expect Joiner(Settings { ..settings, wait_ms: each(0, -1) }, tables) fails :wait_not_positive
+  expect Joiner(Settings { ..settings, remember_ms: 99 }, tables) fails :remember_less_than_wait
+  expect Joiner(settings, []) fails :tables(:no_default)
 }

@@ -11,7 +11,7 @@
 #include "gsm_tables.h"
 #include "joiner.h"
 
-static const joiner_Settings settings = {.wait_ms = 60 * 1000};
+static const joiner_Settings settings = {.wait_ms = 60 * 1000, .remember_ms = 10 * 60 * 1000};
 
 static const char *const refusals[] = {
   [joiner_Refusal_wrong_length] = "its length is wrong",

@@ -1,0 +1,37 @@
+// A map whose entries lapse. Times are the gateway's, and a deadline is an i128 so that adding a
+// wait to any time fits.
+
+data Entry<V: Owned> { value: V, until: i128 }
+
+pub type Recent<K: Key + Owned, V: Owned> { entries: Map<K, Entry<V>>, next_to_sweep: Size }
+
+pub fn Recent.new() -> Recent<K, V> { Recent { entries: Map(), next_to_sweep: 0 } }
+
+pub fn Recent.put(edit self, take key: K, take value: V, until: i128) {
+  _ = @entries.put(key, Entry { value, until })
+}
+
+pub fn Recent.get(self, key: read K, now: Int) -> read V? {
+  entry = try @entries.get(key)
+  if now < entry.until { entry.value } else { none }
+}
+
+pub fn Recent.has(self, key: read K, now: Int) -> Bool { @get(key, now) is not none }
+
+// This has to be more than the one entry that a push adds, or lapsed entries would pile up.
+const sweep_size = 4
+
+// Frees any of the next few entries that have lapsed. Doing a little each time means that no call
+// pauses, and that one call with a wild time can't wipe out everything.
+pub fn Recent.sweep<K: Key + Owned + Copy, V: Owned>(edit self, now: Int) {
+  for _ in 0..sweep_size {
+    if @entries.is_empty() { return }
+    if @next_to_sweep >= @entries.size { @next_to_sweep = 0 }
+
+    if now < @entries.value_at(@next_to_sweep).until {
+      @next_to_sweep += 1
+    } else {
+      _ = @entries.swap_remove(copy @entries.key_at(@next_to_sweep))
+    }
+  }
+}
