@@ -39,7 +39,12 @@ pub data Incomplete {
 }
 
 // Text is UTF-8, with no zero byte after it.
-pub type Content = whole(Text) | incomplete(Incomplete)
+pub type Content =
+  | whole(Text)
+  // There's a part for every number, but they may come from two messages, since an earlier one with
+  // this reference could still have had parts on their way.
+  | doubtful(Text)
+  | incomplete(Incomplete)
 
 pub data Message {
   sender: List<u8>,
@@ -65,6 +70,7 @@ pub type Joiner {
   drafts: Map<Label, Draft> = Map(),
   timers: Heap<Timer> = Heap(),
   accepted: Recent<Segment, ()> = Recent.new(),
+  in_doubt: Recent<Label, ()> = Recent.new(),
 }
 
 // The tables are copied.
@@ -114,21 +120,20 @@ export fn Joiner.push(edit self, part: Part) -> Receipt fails Refusal {
 // Returns the messages whose wait is over, oldest first.
 export fn Joiner.expire(edit self, now_ms: Int) -> List<Message> {
   var messages = List<Message>()
-  while @timers.peek() is some(next) and i128(next.began_at) + @settings.wait_ms <= now_ms {
+  while @timers.peek() is some(next) and @deadline(next.began_at) <= now_ms {
     timer = @timers.pop(is_earlier) else break
-    if @is_running(timer) { @give_up(timer.label, :expired, edit messages) }
+    @ring(timer, :expired, edit messages)
   }
 
   @accepted.sweep(now_ms)
+  @in_doubt.sweep(now_ms)
   messages
 }
 
 // Returns every message that's still waiting, oldest first. Call it before shutting down.
 export fn Joiner.flush(edit self) -> List<Message> {
   var messages = List<Message>()
-  while @timers.pop(is_earlier) is some(timer) {
-    if @is_running(timer) { @give_up(timer.label, :flushed, edit messages) }
-  }
+  while @timers.pop(is_earlier) is some(timer) { @ring(timer, :flushed, edit messages) }
 
   messages
 }
@@ -136,8 +141,12 @@ export fn Joiner.flush(edit self) -> List<Message> {
 // Returns how many messages are waiting for parts.
 export fn Joiner.waiting(self) -> Int { @drafts.size }
 
-fn Joiner.is_running(self, timer: Timer) -> Bool {
-  @drafts.get(timer.label) is some(draft) and draft.began_at == timer.began_at
+fn Joiner.deadline(self, from: Int) -> i128 { i128(from) + @settings.wait_ms }
+
+fn Joiner.ring(edit self, timer: Timer, cause: Cause, edit messages: List<Message>) {
+  if @drafts.get(timer.label) is some(draft) and draft.began_at == timer.began_at {
+    messages.push(@give_up(timer.label, cause, @deadline(timer.began_at)))
+  }
 }
 
 // If times have stepped back, a draft can outlast the memory of its own parts.
@@ -155,14 +164,14 @@ fn reason_to_end(draft: Draft, number: u8, now: Int, wait: Int) -> Cause? {
 fn Joiner.accept(edit self, take segment: Segment, now: Int, edit messages: List<Message>) {
   if @drafts.get(segment.label) is some(earlier)
       and reason_to_end(earlier, segment.number, now, @settings.wait_ms) is some(cause) {
-    @give_up(segment.label, cause, edit messages)
+    messages.push(@give_up(segment.label, cause, now))
   }
 
   @accepted.put(segment, (), i128(now) + @settings.remember_ms)
   var draft = @drafts.swap_remove(segment.label) else @begin(segment.label, now)
   draft.add(segment)
   if draft.is_complete() {
-    messages.push(message_of(draft, :whole(draft.text(@alphabet))))
+    messages.push(@finish(draft, now))
   } else {
     @drafts.put(copy draft.label, draft)
   }
@@ -170,15 +179,32 @@ fn Joiner.accept(edit self, take segment: Segment, now: Int, edit messages: List
 
 fn Joiner.begin(edit self, label: Label, now: Int) -> Draft {
   @timers.push(Timer { began_at: now, label }, is_earlier)
-  Draft(label, now)
+  Draft(label, now, is_in_doubt: @in_doubt.has(label, now))
 }
 
-fn Joiner.give_up(edit self, label: Label, cause: Cause, edit messages: List<Message>) {
+fn Joiner.finish(edit self, draft: Draft, now: Int) -> Message {
+  proved require draft.is_complete()
+
+  text = draft.text(@alphabet)
+  if not draft.is_in_doubt { return message_of(draft, :whole(text)) }
+
+  // If this is a mix, then the part that it displaced is still to come, and could spoil the next.
+  @doubt(draft.label, now)
+  message_of(draft, :doubtful(text))
+}
+
+fn Joiner.give_up(edit self, label: Label, cause: Cause, ended_at: i128) -> Message {
   require @drafts.has(label)
 
   draft = @drafts.swap_remove(label) else panic("it was just found")
+  @doubt(label, ended_at)
   incomplete = Incomplete { cause, gaps: draft.gaps(), fragments: draft.fragments(@alphabet) }
-  messages.push(message_of(draft, :incomplete(incomplete)))
+  message_of(draft, :incomplete(incomplete))
+}
+
+// Allows one more wait for the stray parts of a message that didn't come out whole.
+fn Joiner.doubt(edit self, label: Label, ended_at: i128) {
+  @in_doubt.put(label, (), ended_at + @settings.wait_ms)
 }
 
 fn message_of(draft: Draft, take content: Content) -> Message {

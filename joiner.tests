@@ -34,6 +34,7 @@ fn shown(messages: [Message]) -> Text {
   messages
     .map(message => match message.content {
       :whole(text) => text
+      :doubtful(text) => "doubtful {text}"
       :incomplete(Incomplete { cause, gaps, fragments, .. }) => {
         text = fragments.map(run => run.text).join("|")
         "{cause} {text}, lacks {gaps.map(gap => Int(gap))}"
@@ -144,6 +145,43 @@ test "a conflicting part returns the old message and begins a new one" {
   expect joiner.send(60, 1, "Send 900") == "conflict(1) Send 50, lacks [2]"
   expect joiner.expire(159).is_empty()
   expect shown(joiner.expire(160)) == "expired Send 900, lacks [2]"
+}
+
+test "a part that could belong to either side of a conflict doesn't make a whole message" {
+  var joiner = new_joiner()
+  expect joiner.send(0, 1, "50 to ") == ""
+  expect joiner.send(1, 1, "900 to ") == "conflict(1) 50 to , lacks [2]"
+  expect joiner.send(2, 2, "Ali") == "doubtful 900 to Ali"
+}
+
+test "a part that comes after its message expired doesn't make the next one whole" {
+  var joiner = new_joiner()
+  expect joiner.send(0, 1, "50 to ") == "" and joiner.expire(each(100, 150)).size == 1
+  expect joiner.send(199, 2, "Ali") == ""
+    and joiner.send(250, 1, "900 to ") == "doubtful 900 to Ali"
+}
+
+test "a reference is trusted again one wait after its message expired" {
+  var joiner = new_joiner()
+  expect joiner.send(0, 1, "a") == "" and joiner.expire(each(100, 199)).size == 1
+  expect joiner.send(199, 1, "x", sender: "bob") == ""
+    and joiner.send(199, 2, "y", sender: "bob") == "xy"
+  expect joiner.send(200, 1, "b") == "" and joiner.send(201, 2, "c") == "bc"
+}
+
+test "doubt lasts while a mix could be putting later messages out of step" {
+  var joiner = new_joiner()
+  expect joiner.send(0, 1, "a1") == "" and joiner.send(10, 1, "b1") == "conflict(1) a1, lacks [2]"
+  expect joiner.send(90, 2, "a2") == "doubtful b1a2"
+  expect joiner.send(105, 2, "b2") == "" and joiner.send(180, 1, "c1") == "doubtful c1b2"
+  expect joiner.send(270, 2, "c2") == "" and joiner.send(300, 1, "d1") == "doubtful d1c2"
+  expect joiner.send(400, 1, "e1") == "" and joiner.send(401, 2, "e2") == "e1e2"
+}
+
+test "a part that comes after a flush doesn't make the next message whole" {
+  var joiner = new_joiner()
+  expect joiner.send(0, 1, "a1") == "" and joiner.flush().size == 1
+  expect joiner.send(1, 2, "a2") == "" and joiner.send(2, 1, "b1") == "doubtful b1a2"
 }
 
 test "the wait runs from the first part to arrive" {

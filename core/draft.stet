@@ -16,11 +16,12 @@ pub data Fragment { first: u8, last: u8, text: Text }
 pub type Draft {
   pub readonly label: Label,
   pub readonly began_at: Int,
+  pub readonly is_in_doubt: Bool,  // An earlier message's parts may have been mistaken for its own.
   pub readonly segments: List<Segment>,
 }
 
-pub fn Draft.new(take label: Label, began_at: Int) -> Draft {
-  Draft { label, began_at, segments: [] }
+pub fn Draft.new(take label: Label, began_at: Int, is_in_doubt: Bool) -> Draft {
+  Draft { label, began_at, is_in_doubt, segments: [] }
 }
 
 pub fn Draft.has(self, number: u8) -> Bool { @segments.any(segment => segment.number == number) }

@@ -3,7 +3,7 @@ import ./user_data { Languages }
 
 fn draft_of(total: u8, parts: [(u8, Str)]) -> Draft {
   label = Label { sender: "254700000001", reference: 7, is_wide: false, total, coding: :seven_bit }
-  var draft = Draft(label, 0)
+  var draft = Draft(label, 0, is_in_doubt: false)
   for (number, codes) in parts {
     draft.add(Segment { label, number, body: Body { languages: Languages {}, codes: codes.bytes } })
   }

@@ -63,6 +63,10 @@ static void deliver(joiner_MessageList messages) {
         printf("whole ");
         print_quoted(message->content.whole);
         break;
+      case joiner_Content_doubtful:
+        printf("doubtful ");
+        print_quoted(message->content.doubtful);
+        break;
       case joiner_Content_incomplete:
         print_incomplete(&message->content.incomplete);
         break;

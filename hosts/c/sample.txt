@@ -19,6 +19,10 @@
 4100 254700000003 00 1 0c050003090303d6e539fa0d
 4200 254700000003 00 1 1105000309030198697818244eb3d320
 
-# A reference is reused while its last message is still waiting.
+# A reference is reused while its last message is still waiting, so part 2 could be from either.
 70000 254700000002 00 1 0f050003080201a8f5761854838100
 75000 254700000002 00 1 10050003080201a8f576189483c140
+75100 254700000002 00 1 0e050003080202d6f73028c84e03
+
+# The stream ends before this message does.
+76000 254700000001 00 1 0a050003080202d8e537
