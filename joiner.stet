@@ -36,6 +36,9 @@ pub data Incomplete {
   cause: Cause,
   gaps: List<u8>,             // The numbers of the missing parts, in order.
   fragments: List<Fragment>,  // The text that did arrive, in order.
+  // A part that's the same as one of an earlier message is dropped as a retransmission, although
+  // two messages can begin or end alike. If such parts would fill every gap, this is the result.
+  guess: Text?,
 }
 
 // Text is UTF-8, with no zero byte after it.
@@ -62,6 +65,8 @@ pub data Receipt {
 // A timer isn't removed when its draft ends early, and is ignored when it comes up.
 data Timer { began_at: Int, label: Label }
 
+data Retransmission { segment: Segment, arrived_at: Int }
+
 fn is_earlier(a: Timer, b: Timer) -> Bool { a.began_at < b.began_at }
 
 pub type Joiner {
@@ -71,6 +76,7 @@ pub type Joiner {
   timers: Heap<Timer> = Heap(),
   accepted: Recent<Segment, ()> = Recent.new(),
   in_doubt: Recent<Label, ()> = Recent.new(),
+  dropped: Recent<(Label, u8), Retransmission> = Recent.new(),  // The latest for each number.
 }
 
 // The tables are copied.
@@ -113,7 +119,7 @@ export fn Joiner.push(edit self, part: Part) -> Receipt fails Refusal {
 
   segment = Segment { label, number: at.number, body }
   is_retransmission = @is_retransmission(segment, now)
-  if not is_retransmission { @accept(segment, now, edit messages) }
+  if is_retransmission { @set_aside(segment, now) } else { @accept(segment, now, edit messages) }
   Receipt { is_retransmission, messages }
 }
 
@@ -127,6 +133,7 @@ export fn Joiner.expire(edit self, now_ms: Int) -> List<Message> {
 
   @accepted.sweep(now_ms)
   @in_doubt.sweep(now_ms)
+  @dropped.sweep(now_ms)
   messages
 }
 
@@ -153,6 +160,12 @@ fn Joiner.ring(edit self, timer: Timer, cause: Cause, edit messages: List<Messag
 fn Joiner.is_retransmission(self, segment: Segment, now: Int) -> Bool {
   if @accepted.has(segment, now) { return true }
   @drafts.get(segment.label) is some(draft) and draft.segments.has(segment)
+}
+
+// It may suit a draft that begins up to one wait later, and that ends one wait after that.
+fn Joiner.set_aside(edit self, take segment: Segment, now: Int) {
+  key = (copy segment.label, segment.number)
+  @dropped.put(key, Retransmission { segment, arrived_at: now }, @deadline(now) + @settings.wait_ms)
 }
 
 // Returns why `draft` has to end, if a part with this number and time begins a new message.
@@ -198,8 +211,20 @@ fn Joiner.give_up(edit self, label: Label, cause: Cause, ended_at: i128) -> Mess
 
   draft = @drafts.swap_remove(label) else panic("it was just found")
   @doubt(label, ended_at)
-  incomplete = Incomplete { cause, gaps: draft.gaps(), fragments: draft.fragments(@alphabet) }
+  fragments = draft.fragments(@alphabet)
+  incomplete = Incomplete { cause, gaps: draft.gaps(), fragments, guess: @guess(draft) }
   message_of(draft, :incomplete(incomplete))
+}
+
+fn Joiner.guess(self, draft: Draft) -> Text? {
+  var filled = copy draft
+  for number in draft.gaps() {
+    dropped = try @dropped.get((draft.label, number), draft.began_at)
+    if not is_within(@settings.wait_ms, draft.began_at, dropped.arrived_at) { return none }
+    filled.add(dropped.segment)
+  }
+
+  filled.text(@alphabet)
 }
 
 // Allows one more wait for the stray parts of a message that didn't come out whole.

@@ -35,9 +35,10 @@ fn shown(messages: [Message]) -> Text {
     .map(message => match message.content {
       :whole(text) => text
       :doubtful(text) => "doubtful {text}"
-      :incomplete(Incomplete { cause, gaps, fragments, .. }) => {
+      :incomplete(Incomplete { cause, gaps, fragments, guess }) => {
         text = fragments.map(run => run.text).join("|")
         "{cause} {text}, lacks {gaps.map(gap => Int(gap))}"
+          + (guess.map(all => ", may be {all}") else "")
       }
     })
     .join("; ")
@@ -123,6 +124,23 @@ test "a copy of an old part isn't joined to the next message on its reference" {
   expect joiner.send(2, 1, "900 to ") == ""
   expect joiner.send(3, 2, "Ali") == "(dropped)" and joiner.send(4, 1, "50 to ") == "(dropped)"
   expect joiner.send(5, 2, "Zawadi") == "900 to Zawadi"
+}
+
+test "a message that ends like the last one is incomplete, with a guess" {
+  var joiner = new_joiner()
+  expect joiner.send(0, 1, "50 ") == "" and joiner.send(1, 2, "sent") == "50 sent"
+  expect joiner.send(150, 1, "900 ") == "" and joiner.send(each(51, 249), 2, "sent") == "(dropped)"
+  expect shown(joiner.expire(249)) == ""
+  expect shown(joiner.expire(9999)) == "expired 900 , lacks [2], may be 900 sent"
+}
+
+test "there's no guess unless every gap had a copy dropped within the wait" {
+  var joiner = new_joiner()
+  for number in 1..=3 { _ = joiner.send(0, u8(number), "a", total: 3) }
+  expect joiner.send(50, 2, "a", total: 3) == "(dropped)"
+    and joiner.send(51, 3, "a", total: 3) == "(dropped)"
+  expect joiner.send(150, 1, "b", total: 3) == ""
+  expect shown(joiner.expire(250)) == "expired b, lacks [2, 3]"
 }
 
 test "a copy of an expired part is dropped" {

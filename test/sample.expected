@@ -7,4 +7,6 @@ line 18: refused, as its length is wrong
 254700000003 #9: expired, missing 2, 1-1 "Lipa bili ", 3-3 "kesho"
 254700000002 #8: conflict at part 1, missing 2, 1-1 "Tuma 50 "
 254700000002 #8: doubtful "Tuma 900 kwa Ali"
+line 29: dropped as a retransmission
+254700000001 #7: flushed, missing 2, 1-1 "Tuma Ksh 2", may be "Tuma Ksh 200 kwa Wanjiku"
 254700000001 #8: flushed, missing 1, 2-2 "leo"

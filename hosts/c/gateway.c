@@ -48,6 +48,10 @@ static void print_incomplete(const joiner_Incomplete *incomplete) {
     printf(", %d-%d ", fragment->first, fragment->last);
     print_quoted(fragment->text);
   }
+  if (incomplete->guess.is_some) {
+    printf(", may be ");
+    print_quoted(incomplete->guess.value);
+  }
 }
 
 // Prints the messages and frees them.

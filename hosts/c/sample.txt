@@ -24,5 +24,9 @@
 75000 254700000002 00 1 10050003080201a8f576189483c140
 75100 254700000002 00 1 0e050003080202d6f73028c84e03
 
+# The first message on reference 7 is still remembered, and this one ends the same way.
+75200 254700000001 00 1 11050003070201a8f57618b49ca34132
+75300 254700000001 00 1 150500030702026030d0fa1e065dc36e757a5d07
+
 # The stream ends before this message does.
 76000 254700000001 00 1 0a050003080202d8e537
