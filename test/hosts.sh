@@ -1,5 +1,5 @@
 #!/bin/sh
-# Builds the library and its caller in C, and checks what the caller prints.
+# Builds the library, and runs its callers in C on a sample and on long streams.
 set -e
 
 stet build --lib c joiner.stet -o dist/c
@@ -16,3 +16,6 @@ for line in 'soon ann 00 0 00' '1 ann 00 2 00' '1 ann 00 0 0' '1 ann 00 0' '1 an
   said=$(echo "$line" | dist/gateway 2>&1) || status=$?
   [ "$status $said" = "1 line 1 isn't a part" ] || { echo "for '$line': $status $said"; exit 1; }
 done
+
+compile hosts/c/load.c dist/load
+dist/load
