@@ -39,6 +39,13 @@ pub fn Alphabet.knows(self, languages: Languages) -> Bool {
 
 // Decodes consecutive parts as one text. What isn't a character becomes U+FFFD.
 pub fn Alphabet.decode(self, coding: Coding, bodies: [Body]) -> Text {
+  // The text depends on the codes, and not on where they were cut.
+  spec codes = bodies.flat_map(body => body.codes)
+  claim if coding is :sixteen_bit { result == utf8_of_utf16(paired(codes)) }
+  claim if coding is :seven_bit {
+    result == utf8_of_utf16(@spelled(bodies.flat_map(septets_of)))
+  }
+
   Text.from_utf16(match coding {
     :seven_bit => @spell(bodies)
     :sixteen_bit => pair_up(bodies.flat_map(body => body.codes))
@@ -50,14 +57,25 @@ const replacement: u16 = 0xfffd
 
 // An escape at the end of one part applies to the first septet of the next.
 fn Alphabet.spell(self, bodies: [Body]) -> List<u16> {
+  claim result == @spelled(bodies.flat_map(septets_of))
+
   var units = List<u16>(), is_escaped = false
-  for body in bodies {
+  spec var done = List<Septet>()
+  for at, body in bodies {
+    invariant done == bodies[..at].flat_map(septets_of)
+    invariant units == @spelled_so_far(done) and is_escaped == ends_in_escape(done)
+
     basic = @tables.get((body.languages.basic, :basic)) else panic("languages are checked first")
     extension =
       @tables.get((body.languages.extension, :extension)) else panic("languages are checked first")
 
     units.reserve(body.codes.size)
-    for septet in body.codes {
+    spec before = done
+    for i, septet in body.codes {
+      invariant done == before + septets_of(body)[..i]
+      invariant units == @spelled_so_far(done) and is_escaped == ends_in_escape(done)
+
+      spec done = done + [(body.languages, septet)]
       if is_escaped {
         units.push(escaped_character(basic, extension, septet))
         is_escaped = false
@@ -85,5 +103,44 @@ fn character(table: [u16; 128], septet: u8) -> u16? {
 }
 
 fn pair_up(bytes: [u8]) -> List<u16> {
+  claim result == paired(bytes)
+
   List.filled_by(bytes.size.ceil_div(2), i => bytes.be16(2 * i) else replacement)
+}
+
+// The rest says what a text is, given all of its codes in one list, with no trace of the cuts.
+
+spec fn paired(bytes: [u8]) -> [u16] {
+  range_list(0, bytes.size.ceil_div(2)).map(i => bytes.be16(2 * i) else replacement)
+}
+
+type Septet = (Languages, u8)
+
+spec fn septets_of(body: Body) -> List<Septet> { body.codes.map(code => (body.languages, code)) }
+
+spec fn ends_in_escape(septets: [Septet]) -> Bool {
+  (_, code) = septets.last() else return false
+  code == escape and not ends_in_escape(septets[..septets.size - 1])
+}
+
+spec fn Alphabet.look_up(self, language: u8, kind: TableKind, code: u8) -> u16? {
+  table = try @tables.get((language, kind))
+  if code < 128 and table[code] != 0 { table[code] } else { none }
+}
+
+spec fn Alphabet.spelled_so_far(self, septets: [Septet]) -> List<u16> {
+  (languages, code) = septets.last() else return []
+  earlier = septets[..septets.size - 1]
+  plain = @look_up(languages.basic, :basic, code) else replacement
+  shifted = @look_up(languages.extension, :extension, code) else plain
+  @spelled_so_far(earlier) + match (ends_in_escape(earlier), code == escape) {
+    (false, false) => [plain]
+    (false, true) => []
+    (true, false) => [shifted]
+    (true, true) => [' ']
+  }
+}
+
+spec fn Alphabet.spelled(self, septets: [Septet]) -> List<u16> {
+  @spelled_so_far(septets) + if ends_in_escape(septets) { [replacement] } else { [] }
 }

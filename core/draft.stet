@@ -12,13 +12,18 @@ pub data Segment { label: Label, number: u8, body: Body } where 1 <= number <= l
 // The text of the consecutive parts from `first` to `last`.
 pub data Fragment { first: u8, last: u8, text: Text }
 
-// The segments are in the order of their numbers.
 pub type Draft {
   pub readonly label: Label,
   pub readonly began_at: Int,
   pub readonly is_in_doubt: Bool,  // An earlier message's parts may have been mistaken for its own.
   pub readonly segments: List<Segment>,
 }
+  // Parts from different senders are never joined.
+  claim every segment in @segments { segment.label == @label }
+  // There's at most one version of each part, and they're in order.
+  claim every i in 0..@segments.size, j in i + 1..@segments.size {
+    @segments[i].number < @segments[j].number
+  }
 
 pub fn Draft.new(take label: Label, began_at: Int, is_in_doubt: Bool) -> Draft {
   Draft { label, began_at, is_in_doubt, segments: [] }
@@ -29,14 +34,63 @@ pub fn Draft.has(self, number: u8) -> Bool { @segments.any(segment => segment.nu
 pub fn Draft.add(edit self, take segment: Segment) {
   proved require segment.label == @label, not @has(segment.number)
 
+  // Nothing is overwritten.
+  claim @segments.size == old @segments.size + 1 and @segments.has(segment)
+  claim every held in old @segments { @segments.has(held) }
+  claim every number: u8 {
+    @has(number) == ((old self).has(number) or number == segment.number)
+  }
+
+  claim identical(self, Draft { ..old self, segments: @segments })
+
   at = @segments.find_where(held => held.number > segment.number) else @segments.size
   @segments.insert(at, segment)
 }
 
-pub fn Draft.is_complete(self) -> Bool { @segments.size == @label.total }
+pub fn Draft.is_complete(self) -> Bool {
+  claim result == every number: u8 { not @lacks(number) }
+  claim if result {
+    every i, segment in @segments { segment.number == i + 1 }
+  }
+
+  proof numbers_rise(self, @segments.size)
+
+  // The first position that doesn't hold its own number shows which part is missing.
+  spec in_place =
+    range_list(0, @segments.size).find_where(i => @segments[i].number != i + 1) else @segments.size
+  prove if @segments.size < @label.total { @lacks(u8(in_place + 1)) }
+  prove if @segments.size == @label.total {
+    every i, segment in @segments { segment.number == i + 1 }
+  }
+
+  prove if @segments.size == @label.total {
+    every number: u8 {
+      if 1 <= number <= @label.total { @segments[number - 1].number == number }
+    }
+  }
+
+  @segments.size == @label.total
+}
+
+// Among the first `count` segments, each has a number at least one above the last.
+proof fn numbers_rise(draft: Draft, count: Int) {
+  require 0 <= count <= draft.segments.size
+  claim every i in 0..count, j in i..count {
+    Int(draft.segments[j].number) - draft.segments[i].number >= j - i
+  }
+
+  if count > 0 { numbers_rise(draft, count - 1) }
+}
+
+pub spec fn Draft.lacks(self, number: u8) -> Bool {
+  1 <= number <= @label.total and not @has(number)
+}
 
 // Returns the numbers of the parts that are missing, in order.
 pub fn Draft.gaps(self) -> List<u8> {
+  claim every number: u8 { result.has(number) == @lacks(number) }
+  claim every i in 1..result.size { result[i - 1] < result[i] }
+
   var gaps = List<u8>()
   for number in 1..Int(@label.total) + 1 {
     if not @has(u8(number)) { gaps.push(u8(number)) }
