@@ -1,11 +1,14 @@
 // Joins the parts of long text messages, for a gateway written in C. The gateway keeps the carrier
 // link and the clock: it pushes each part, and calls `expire` now and then.
 
+// A panic would end the gateway, so every index and sum has to be proved.
+must only panic explicitly
+
 import ./core/alphabet { Alphabet, BadTables, Table }
 import ./core/draft { Draft, Fragment, Label, Segment }
 import ./core/recent { Recent }
 import ./core/times { is_within }
-import ./core/user_data { Refusal, UserData }
+import ./core/user_data { Body, Refusal, UserData }
 
 pub data Settings {
   // How long a message waits for its other parts, from when its first one arrives.
@@ -65,7 +68,7 @@ pub data Receipt {
 // A timer isn't removed when its draft ends early, and is ignored when it comes up.
 data Timer { began_at: Int, label: Label }
 
-data Retransmission { segment: Segment, arrived_at: Int }
+data Retransmission { body: Body, arrived_at: Int }
 
 fn is_earlier(a: Timer, b: Timer) -> Bool { a.began_at < b.began_at }
 
@@ -78,6 +81,10 @@ pub type Joiner {
   in_doubt: Recent<Label, ()> = Recent.new(),
   dropped: Recent<(Label, u8), Retransmission> = Recent.new(),  // The latest for each number.
 }
+  // A draft is only ever found under its own sender and reference.
+  claim every label, draft in @drafts { draft.label == label }
+  // A message doesn't wait once it has all its parts.
+  claim every _, draft in @drafts { 0 < draft.segments.size < draft.label.total }
 
 // The tables are copied.
 export fn Joiner.new(settings: Settings, tables: [Table]) -> Joiner fails BadSetup {
@@ -89,6 +96,19 @@ export fn Joiner.new(settings: Settings, tables: [Table]) -> Joiner fails BadSet
 // Takes one part, after expiring what was due when it arrived. A part that's refused changes
 // nothing.
 export fn Joiner.push(edit self, part: Part) -> Receipt fails Refusal {
+  claim if fails { identical(self, old self) }
+
+  // A part never adds to or ends another sender's message, unless that was due to expire.
+  claim every label, draft in old @drafts {
+    label.sender == part.sender
+      or @deadline(draft.began_at) <= part.arrived_at_ms
+      or @drafts.get(label) == draft
+  }
+
+  claim if succeeds {
+    every message in result.messages { has_gaps(message) or message.sender == part.sender }
+  }
+
   UserData { coding, place, body } =
     user_data.read(part.coding_scheme, part.has_header, part.user_data)
   if part.sender.is_empty() { fail :no_sender }
@@ -119,12 +139,19 @@ export fn Joiner.push(edit self, part: Part) -> Receipt fails Refusal {
 
   segment = Segment { label, number: at.number, body }
   is_retransmission = @is_retransmission(segment, now)
-  if is_retransmission { @set_aside(segment, now) } else { @accept(segment, now, edit messages) }
+  if is_retransmission { @set_aside(segment, now) } else { messages.append(@accept(segment, now)) }
   Receipt { is_retransmission, messages }
 }
 
 // Returns the messages whose wait is over, oldest first.
 export fn Joiner.expire(edit self, now_ms: Int) -> List<Message> {
+  claim every message in result { has_gaps(message) }
+  claim every label, draft in old @drafts {
+    @deadline(draft.began_at) <= now_ms or @drafts.get(label) == draft
+  }
+
+  claim @settings == old @settings
+
   var messages = List<Message>()
   while @timers.peek() is some(next) and @deadline(next.began_at) <= now_ms {
     timer = @timers.pop(is_earlier) else break
@@ -139,6 +166,8 @@ export fn Joiner.expire(edit self, now_ms: Int) -> List<Message> {
 
 // Returns every message that's still waiting, oldest first. Call it before shutting down.
 export fn Joiner.flush(edit self) -> List<Message> {
+  claim every message in result { has_gaps(message) }
+
   var messages = List<Message>()
   while @timers.pop(is_earlier) is some(timer) { @ring(timer, :flushed, edit messages) }
 
@@ -164,8 +193,9 @@ fn Joiner.is_retransmission(self, segment: Segment, now: Int) -> Bool {
 
 // It may suit a draft that begins up to one wait later, and that ends one wait after that.
 fn Joiner.set_aside(edit self, take segment: Segment, now: Int) {
-  key = (copy segment.label, segment.number)
-  @dropped.put(key, Retransmission { segment, arrived_at: now }, @deadline(now) + @settings.wait_ms)
+  Segment { label, number, body } = take segment
+  until = @deadline(now) + @settings.wait_ms
+  @dropped.put((label, number), Retransmission { body, arrived_at: now }, until)
 }
 
 // Returns why `draft` has to end, if a part with this number and time begins a new message.
@@ -174,7 +204,33 @@ fn reason_to_end(draft: Draft, number: u8, now: Int, wait: Int) -> Cause? {
   if draft.has(number) { :conflict(number) } else { none }
 }
 
-fn Joiner.accept(edit self, take segment: Segment, now: Int, edit messages: List<Message>) {
+fn Joiner.accept(edit self, take segment: Segment, now: Int) -> List<Message> {
+  spec earlier_draft = old @drafts.get(segment.label)
+  claim every label: Label {
+    label == segment.label or @drafts.get(label) == (old @drafts).get(label)
+  }
+
+  claim every message in result { message.sender == segment.label.sender }
+
+  // A message is only complete if each of its other parts was waiting.
+  claim if result.any(message => not has_gaps(message)) {
+    every number: u8 {
+      not 1 <= number <= segment.label.total
+        or number == segment.number
+        or (earlier_draft is some(draft) and draft.has(number))
+    }
+  }
+
+  // If another version was waiting, its message is returned, and this version is kept.
+  claim if earlier_draft is some(draft) and draft.has(segment.number) {
+    result.size == 1
+      and result[0].content is :incomplete(incomplete)
+      and incomplete.fragments == draft.fragments(@alphabet)
+      and @drafts.get(segment.label) is some(next)
+      and next.segments == [segment]
+  }
+
+  var messages = List<Message>()
   if @drafts.get(segment.label) is some(earlier)
       and reason_to_end(earlier, segment.number, now, @settings.wait_ms) is some(cause) {
     messages.push(@give_up(segment.label, cause, now))
@@ -188,6 +244,8 @@ fn Joiner.accept(edit self, take segment: Segment, now: Int, edit messages: List
   } else {
     @drafts.put(copy draft.label, draft)
   }
+
+  messages
 }
 
 fn Joiner.begin(edit self, label: Label, now: Int) -> Draft {
@@ -207,7 +265,18 @@ fn Joiner.finish(edit self, draft: Draft, now: Int) -> Message {
 }
 
 fn Joiner.give_up(edit self, label: Label, cause: Cause, ended_at: i128) -> Message {
-  require @drafts.has(label)
+  proved require @drafts.has(label)
+
+  // Exactly the parts that are missing are listed.
+  spec ended = (old @drafts)[label]
+  claim result.content is :incomplete(incomplete)
+    and (every number: u8 { incomplete.gaps.has(number) == ended.lacks(number) })
+    and incomplete.fragments == ended.fragments(@alphabet)
+  claim has_gaps(result) and result.sender == label.sender
+  claim not @drafts.has(label)
+  claim every other: Label {
+    other == label or @drafts.get(other) == (old @drafts).get(other)
+  }
 
   draft = @drafts.swap_remove(label) else panic("it was just found")
   @doubt(label, ended_at)
@@ -218,10 +287,14 @@ fn Joiner.give_up(edit self, label: Label, cause: Cause, ended_at: i128) -> Mess
 
 fn Joiner.guess(self, draft: Draft) -> Text? {
   var filled = copy draft
-  for number in draft.gaps() {
+  gaps = draft.gaps()
+  for at, number in gaps {
+    invariant filled.label == draft.label
+    invariant every n: u8 { filled.lacks(n) == gaps[at..].has(n) }
+
     dropped = try @dropped.get((draft.label, number), draft.began_at)
     if not is_within(@settings.wait_ms, draft.began_at, dropped.arrived_at) { return none }
-    filled.add(dropped.segment)
+    filled.add(Segment { label: draft.label, number, body: dropped.body })
   }
 
   filled.text(@alphabet)
@@ -230,6 +303,10 @@ fn Joiner.guess(self, draft: Draft) -> Text? {
 // Allows one more wait for the stray parts of a message that didn't come out whole.
 fn Joiner.doubt(edit self, label: Label, ended_at: i128) {
   @in_doubt.put(label, (), ended_at + @settings.wait_ms)
+}
+
+spec fn has_gaps(message: Message) -> Bool {
+  message.content is :incomplete(incomplete) and incomplete.gaps.size > 0
 }
 
 fn message_of(draft: Draft, take content: Content) -> Message {

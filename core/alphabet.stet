@@ -98,7 +98,7 @@ fn escaped_character(basic: [u16; 128], extension: [u16; 128], septet: u8) -> u1
 }
 
 fn character(table: [u16; 128], septet: u8) -> u16? {
-  unit = table[septet]
+  unit = table.get(septet) else panic("a septet has seven bits")
   if unit == 0 { none } else { unit }
 }
 

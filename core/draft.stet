@@ -89,7 +89,8 @@ pub spec fn Draft.lacks(self, number: u8) -> Bool {
 // Returns the numbers of the parts that are missing, in order.
 pub fn Draft.gaps(self) -> List<u8> {
   claim every number: u8 { result.has(number) == @lacks(number) }
-  claim every i in 1..result.size { result[i - 1] < result[i] }
+  claim result.is_empty() == @is_complete()
+  claim every i in 0..result.size, j in i + 1..result.size { result[i] < result[j] }
 
   var gaps = List<u8>()
   for number in 1..Int(@label.total) + 1 {
@@ -101,6 +102,7 @@ pub fn Draft.gaps(self) -> List<u8> {
 
 pub fn Draft.text(self, alphabet: Alphabet) -> Text {
   proved require @is_complete()
+  claim result == alphabet.decode(@label.coding, @segments.map(segment => segment.body))
 
   @decode(alphabet, @segments)
 }

@@ -1,7 +1,7 @@
 // Compares the gateway's times. Its clock may step either way, so any two Ints can be compared.
 
 // Returns true if the two times are less than `span` apart, in either order.
-pub fn is_within(span: i128, a: Int, b: Int) -> Bool { -span < i128(a) - i128(b) < span }
+pub fn is_within(span: Int, a: Int, b: Int) -> Bool { (i128(a) - i128(b)).abs() < span }
 
 expect is_within(10, 0, 9) and is_within(10, 9, 0)
 expect not is_within(10, 0, 10) and not is_within(10, 10, 0)
