@@ -289,7 +289,6 @@ fn Joiner.guess(self, draft: Draft) -> Text? {
   var filled = copy draft
   gaps = draft.gaps()
   for at, number in gaps {
-    invariant filled.label == draft.label
     invariant every n: u8 { filled.lacks(n) == gaps[at..].has(n) }
 
     dropped = try @dropped.get((draft.label, number), draft.began_at)

@@ -70,9 +70,7 @@ fn Alphabet.spell(self, bodies: [Body]) -> List<u16> {
       @tables.get((body.languages.extension, :extension)) else panic("languages are checked first")
 
     units.reserve(body.codes.size)
-    spec before = done
-    for i, septet in body.codes {
-      invariant done == before + septets_of(body)[..i]
+    for septet in body.codes {
       invariant units == @spelled_so_far(done) and is_escaped == ends_in_escape(done)
 
       spec done = done + [(body.languages, septet)]

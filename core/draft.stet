@@ -59,9 +59,6 @@ pub fn Draft.is_complete(self) -> Bool {
   spec in_place =
     range_list(0, @segments.size).find_where(i => @segments[i].number != i + 1) else @segments.size
   prove if @segments.size < @label.total { @lacks(u8(in_place + 1)) }
-  prove if @segments.size == @label.total {
-    every i, segment in @segments { segment.number == i + 1 }
-  }
 
   prove if @segments.size == @label.total {
     every number: u8 {
