@@ -256,6 +256,13 @@ fn Joiner.begin(edit self, label: Label, now: Int) -> Draft {
 fn Joiner.finish(edit self, draft: Draft, now: Int) -> Message {
   proved require draft.is_complete()
 
+  claim result.content
+    == if draft.is_in_doubt {
+      :doubtful(draft.text(@alphabet))
+    } else {
+      :whole(draft.text(@alphabet))
+    }
+
   text = draft.text(@alphabet)
   if not draft.is_in_doubt { return message_of(draft, :whole(text)) }
 
