@@ -7,7 +7,7 @@ must only panic explicitly
 import ./core/alphabet { Alphabet, BadTables, Table }
 import ./core/draft { Draft, Fragment, Label, Segment }
 import ./core/recent { Recent }
-import ./core/times { is_within }
+import ./core/times { Deadline, is_within }
 import ./core/user_data { Body, Refusal, UserData }
 
 pub data Settings {
@@ -177,7 +177,7 @@ export fn Joiner.flush(edit self) -> List<Message> {
 // Returns how many messages are waiting for parts.
 export fn Joiner.waiting(self) -> Int { @drafts.size }
 
-fn Joiner.deadline(self, from: Int) -> i128 { i128(from) + @settings.wait_ms }
+fn Joiner.deadline(self, from: Int) -> Deadline { i128(from) + @settings.wait_ms }
 
 fn Joiner.ring(edit self, timer: Timer, cause: Cause, edit messages: List<Message>) {
   if @drafts.get(timer.label) is some(draft) and draft.began_at == timer.began_at {
@@ -271,7 +271,7 @@ fn Joiner.finish(edit self, draft: Draft, now: Int) -> Message {
   message_of(draft, :doubtful(text))
 }
 
-fn Joiner.give_up(edit self, label: Label, cause: Cause, ended_at: i128) -> Message {
+fn Joiner.give_up(edit self, label: Label, cause: Cause, ended_at: Deadline) -> Message {
   proved require @drafts.has(label)
 
   // Exactly the parts that are missing are listed.
@@ -307,7 +307,7 @@ fn Joiner.guess(self, draft: Draft) -> Text? {
 }
 
 // Allows one more wait for the stray parts of a message that didn't come out whole.
-fn Joiner.doubt(edit self, label: Label, ended_at: i128) {
+fn Joiner.doubt(edit self, label: Label, ended_at: Deadline) {
   @in_doubt.put(label, (), ended_at + @settings.wait_ms)
 }
 
