@@ -16,3 +16,15 @@
 6. No part vanishes: each is refused, reported as a retransmission, or returned in exactly one message.
 
 ## Other rules
+- Parts belong together only if their sender, reference, reference width (8 or 16 bits), total and coding (seven-bit or sixteen-bit) all match. Each part may name its own national tables.
+- The wait runs from the first of a message's parts to be pushed, and later parts don't extend it. A part that arrives just as it ends is too late.
+- A retransmission has the same number, codes and tables as a part that was accepted under that sender and reference less than `remember_ms` ago, or that's still waiting. Copies don't extend that time, and rule 5 holds only within it.
+- A message is doubtful if it began less than one wait after an earlier one on its reference ended as incomplete or doubtful. So after a loss, a busy reference stays doubtful until it's been quiet for one wait. A message that expired or was flushed counts as ending when its wait ran out.
+- A guess uses the latest copy that was dropped for each gap, and only if that arrived within one wait of the message's start.
+- Arrival times may step back. A part that's stamped a whole wait before its message began ends that message as expired, and begins another.
+- A time far in the future expires every waiting message, and may make a few remembered parts be forgotten early. Later calls go by their own times.
+- A part is refused if its length is wrong, its header is damaged, its number is impossible, its sender is empty, it's binary or compressed, or it names a table that wasn't supplied. A refused part leaves a gap.
+- Header elements other than references and language shifts are ignored, and if one is repeated, the last counts. Reserved coding schemes are read as seven-bit text.
+- An escape followed by a septet with no extension character gives the basic character, and two escapes give a space.
+- A septet with no character, an escape at the very end, half a surrogate pair and an odd last byte each give U+FFFD.
+- Text after a gap is read as if it began with a new character, so a character that the gap cut in two may show there as a different one.
