@@ -158,9 +158,11 @@ export fn Joiner.expire(edit self, now_ms: Int) -> List<Message> {
     @ring(timer, :expired, edit messages)
   }
 
-  @accepted.sweep(now_ms)
-  @in_doubt.sweep(now_ms)
-  @dropped.sweep(now_ms)
+  // The next call may be stamped up to a wait before this one, and has to find all that it needs.
+  earliest = i128(now_ms) - @settings.wait_ms
+  @accepted.sweep(earliest)
+  @in_doubt.sweep(earliest)
+  @dropped.sweep(earliest)
   messages
 }
 
@@ -191,11 +193,10 @@ fn Joiner.is_retransmission(self, segment: Segment, now: Int) -> Bool {
   @drafts.get(segment.label) is some(draft) and draft.segments.has(segment)
 }
 
-// It may suit a draft that begins up to one wait later, and that ends one wait after that.
+// It may suit a draft that begins up to one wait later. It isn't swept while such a draft waits.
 fn Joiner.set_aside(edit self, take segment: Segment, now: Int) {
   Segment { label, number, body } = take segment
-  until = @deadline(now) + @settings.wait_ms
-  @dropped.put((label, number), Retransmission { body, arrived_at: now }, until)
+  @dropped.put((label, number), Retransmission { body, arrived_at: now }, @deadline(now))
 }
 
 // Returns why `draft` has to end, if a part with this number and time begins a new message.

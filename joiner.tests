@@ -220,6 +220,28 @@ test "times that step back are joined only within the wait" {
   expect joiner.send(500, 1, "c") == "" and joiner.send(400, 2, "d") == "expired c, lacks [2]"
 }
 
+test "a copy that's stamped up to a wait before the last call is still dropped" {
+  var joiner = new_joiner()
+  expect joiner.send(0, 1, "a", total: 1) == "a" and joiner.expire(each(300, 399)).is_empty()
+  expect joiner.send(299, 1, "a", total: 1) == "(dropped)"
+}
+
+test "a part that's stamped up to a wait before the last call is still doubted" {
+  var joiner = new_joiner()
+  expect joiner.send(0, 1, "50 to ") == "" and joiner.expire(100).size == 1
+  expect joiner.expire(each(200, 299)).is_empty()
+  expect joiner.send(199, 2, "Ali") == ""
+    and joiner.send(199, 1, "900 to ") == "doubtful 900 to Ali"
+}
+
+test "a message that's stamped up to a wait before the last call still gets its guess" {
+  var joiner = new_joiner()
+  expect joiner.send(0, 1, "50 ") == "" and joiner.send(0, 2, "sent") == "50 sent"
+  expect joiner.send(1, 2, "sent") == "(dropped)" and joiner.expire(200).is_empty()
+  expect joiner.send(100, 1, "900 ") == ""
+  expect shown(joiner.expire(200)) == "expired 900 , lacks [2], may be 900 sent"
+}
+
 test "one wild time doesn't stop later messages from joining or expiring" {
   var joiner = new_joiner()
   expect joiner.send(each(Int.max_value(), Int.min_value()), 1, "x", sender: "bob") == ""

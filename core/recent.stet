@@ -23,7 +23,7 @@ const sweep_size = 4
 
 // Frees any of the next few entries that have lapsed. Doing a little each time means that no call
 // pauses, and that one call with a wild time can't wipe out everything.
-pub fn Recent.sweep<K: Key + Owned + Copy, V: Owned>(edit self, now: Int) {
+pub fn Recent.sweep<K: Key + Owned + Copy, V: Owned>(edit self, now: i128) {
   for _ in 0..sweep_size {
     if @entries.is_empty() { return }
     if @next_to_sweep >= @entries.size { @next_to_sweep = 0 }
