@@ -23,7 +23,7 @@
 - A message is doubtful if it began less than one wait after an earlier one on its reference ended as incomplete or doubtful. So after a loss, a busy reference stays doubtful until it's been quiet for one wait. A message that expired or was flushed counts as ending when its wait ran out.
 - A guess uses the latest copy that was dropped for each gap, and only if that arrived within one wait of the message's start.
 - Arrival times may step back. A call that's stamped up to one wait before the latest so far finds nothing forgotten early. A part that's stamped a whole wait before its message began ends that message as expired, and begins another.
-- A time far in the future expires every waiting message, and may make a few remembered parts be forgotten early. Later calls go by their own times.
+- A time far in the future expires every waiting message, and may make a few remembered parts be forgotten early. Later calls go by their own times: a doubt that would last more than three waits past a message's end is cut to one.
 - A part is refused if its length is wrong, its header is damaged, its number is impossible, its sender is empty, it's binary or compressed, or it names a table that wasn't supplied. A refused part leaves a gap.
 - Header elements other than references and language shifts are ignored, and if one is repeated, the last counts. Reserved coding schemes are read as seven-bit text.
 - An escape followed by a septet with no extension character gives the basic character, and two escapes give a space.

@@ -234,7 +234,8 @@ fn Joiner.accept(edit self, take segment: Segment, now: Int) -> List<Message> {
   var messages = List<Message>()
   if @drafts.get(segment.label) is some(earlier)
       and reason_to_end(earlier, segment.number, now, @settings.wait_ms) is some(cause) {
-    messages.push(@give_up(segment.label, cause, now))
+    ended_at: Deadline = if cause is :expired { @deadline(earlier.began_at) } else { now }
+    messages.push(@give_up(segment.label, cause, ended_at))
   }
 
   @accepted.put(segment, (), i128(now) + @settings.remember_ms)
@@ -309,7 +310,13 @@ fn Joiner.guess(self, draft: Draft) -> Text? {
 
 // Allows one more wait for the stray parts of a message that didn't come out whole.
 fn Joiner.doubt(edit self, label: Label, ended_at: Deadline) {
-  @in_doubt.put(label, (), ended_at + @settings.wait_ms)
+  wait = i128(@settings.wait_ms)
+  until = ended_at + wait
+
+  // A longer doubt stands. A flush can make one last two waits, and time can then step back by one.
+  // Any that's longer still came from a time far in the future, and would never lapse.
+  if @in_doubt.until(label) is some(held) and until < held <= ended_at + 3 * wait { return }
+  @in_doubt.put(label, (), until)
 }
 
 spec fn has_gaps(message: Message) -> Bool {

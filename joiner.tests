@@ -202,6 +202,35 @@ test "a part that comes after a flush doesn't make the next message whole" {
   expect joiner.send(1, 2, "a2") == "" and joiner.send(2, 1, "b1") == "doubtful b1a2"
 }
 
+test "a message that's stamped earlier doesn't cut the doubt short" {
+  var joiner = new_joiner()
+  expect joiner.send(0, 1, "a1") == "" and joiner.send(90, 1, "b1") == "conflict(1) a1, lacks [2]"
+  expect joiner.send(50, 2, "a2") == "doubtful b1a2"
+  expect joiner.send(189, 2, "b2") == "" and joiner.send(189, 1, "c1") == "doubtful c1b2"
+}
+
+test "a message soon after a flush doesn't cut the doubt short" {
+  var joiner = new_joiner()
+  expect joiner.send(100, 1, "a1") == "" and joiner.flush().size == 1
+  at = each(0, 100)
+  expect joiner.send(at, 1, "b1") == "" and joiner.send(at, 2, "b2") == "doubtful b1b2"
+  expect joiner.send(299, 2, "a2") == "" and joiner.send(299, 1, "c1") == "doubtful c1a2"
+}
+
+test "a message that a step back expired counts as ending when its wait ran out" {
+  var joiner = new_joiner()
+  expect joiner.send(500, 1, "a1") == "" and joiner.send(400, 1, "b1") == "expired a1, lacks [2]"
+  expect joiner.send(400, 2, "b2") == "doubtful b1b2"
+  expect joiner.send(699, 2, "a2") == "" and joiner.send(699, 1, "c1") == "doubtful c1a2"
+}
+
+test "a time far in the future doesn't put a reference in doubt for good" {
+  var joiner = new_joiner()
+  expect joiner.send(each(101, Int.max_value()), 1, "a1") == "" and joiner.flush().size == 1
+  expect joiner.send(0, 1, "b1") == "" and joiner.send(0, 2, "b2") == "doubtful b1b2"
+  expect joiner.send(100, 1, "c1") == "" and joiner.send(100, 2, "c2") == "c1c2"
+}
+
 test "the wait runs from the first part to arrive" {
   var joiner = new_joiner()
   expect joiner.send(0, 4, "d", total: 5) == "" and joiner.send(99, 2, "b", total: 5) == ""

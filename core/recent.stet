@@ -18,6 +18,9 @@ pub fn Recent.get(self, key: read K, now: Int) -> read V? {
 
 pub fn Recent.has(self, key: read K, now: Int) -> Bool { @get(key, now) is not none }
 
+// Returns when the entry lapses, even if it already has, unless it's been swept.
+pub fn Recent.until(self, key: read K) -> i128? { @entries.get(key)?.until }
+
 // This has to be more than the one entry that a push adds, or lapsed entries would pile up.
 const sweep_size = 4
 
