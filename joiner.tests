@@ -95,6 +95,17 @@ test "another reference, width, total or coding is another message" {
   expect joiner.send(2, 2, "b") == "ab" and joiner.waiting() == 4
 }
 
+test "every bit of a wide reference counts, and is returned" {
+  var joiner = new_joiner()
+  other = u16(7 ^ (1 << each(0..16)))
+  for (reference, number, text) in [(u16(7), 1, "a"), (other, 2, "y"), (other, 1, "x")] {
+    elements = concat([[8, 4], reference.be_bytes(), [2, u8(number)]])
+    messages = joiner.push_data(0, "ann", 0, seven_bit(elements, text)).messages
+    expect messages.map(message => (message.reference, message.content))
+      == if text == "x" { [(other, :whole("xy"))] } else { [] }
+  }
+}
+
 test "a character that's split between parts comes out whole" {
   var joiner = new_joiner()
   expect joiner.send(0, 2, "e5") == "" and joiner.send(1, 1, "Pay \u{1b}") == "Pay €5"
@@ -108,6 +119,13 @@ test "a copy of a waiting part is dropped" {
   var joiner = new_joiner()
   expect joiner.send(0, 1, "a") == "" and joiner.send(1, 1, "a") == "(dropped)"
   expect joiner.send(2, 2, "b") == "ab"
+}
+
+test "a copy of a waiting part is dropped, even once that part is forgotten" {
+  var joiner = Joiner(Settings { wait_ms: 100, remember_ms: 100 }, sample_tables())
+  expect joiner.send(500, 1, "a", total: 3) == "" and joiner.send(401, 2, "b", total: 3) == ""
+  expect joiner.send(550, 2, "b", total: 3) == "(dropped)"
+  expect joiner.send(551, 3, "c", total: 3) == "abc"
 }
 
 test "a message that's sent again is dropped until it's forgotten" {
@@ -301,6 +319,26 @@ test "a part that's refused changes nothing" {
   }
 
   expect joiner.send(1, 2, "b") == "ab"
+}
+
+// How many entries each of the joiner's stores holds.
+fn Joiner.held(self) -> List<Int> {
+  [@drafts.size, @timers.size, @accepted.size(), @in_doubt.size(), @dropped.size()]
+}
+
+test "memory stays level under a steady stream, and is all freed once that stops" {
+  var joiner = new_joiner()
+  for now in 0..5000 {
+    // Each sender leaves a waiting message, a remembered part and a dropped copy, and then a doubt.
+    for _ in 0..2 { _ = joiner.send(now, 1, "a", sender: "{now}") }
+
+    expect joiner.held().all(count => count <= 2 * (settings.remember_ms + settings.wait_ms))
+  }
+
+  expect joiner.held().all(count => count >= settings.wait_ms)
+  for _ in 0..500 { _ = joiner.expire(6000) }
+
+  expect joiner.held() == [0, 0, 0, 0, 0]
 }
 
 test "a setup that can't work is refused" {

@@ -7,6 +7,9 @@ pub type Recent<K: Key + Owned, V: Owned> { entries: Map<K, Entry<V>>, next_to_s
 
 pub fn Recent.new() -> Recent<K, V> { Recent { entries: Map(), next_to_sweep: 0 } }
 
+// Counts the entries that take up memory, including lapsed ones that haven't been swept.
+pub fn Recent.size(self) -> Size { @entries.size }
+
 pub fn Recent.put(edit self, take key: K, take value: V, until: i128) {
   _ = @entries.put(key, Entry { value, until })
 }
