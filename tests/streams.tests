@@ -2,44 +2,97 @@
 
 import random
 import ../core/sample_tables { sample_tables }
-import ../core/wire { seven_bit }
+import ../core/wire { seven_bit, sixteen_bit }
 import ../joiner { Joiner, Message, Part, Receipt, Settings }
 
 const wait = 6
 const remember = 15
 
-// A part of a seven-bit message. Its text names all the other fields, apart from the time.
-data Sent { at: Int, sender: Text, reference: u8, total: u8, number: u8, version: Int }
+// What the parts of one message have in common.
+data Thread { sender: Text, reference: u16, is_wide: Bool, total: u8, is_sixteen_bit: Bool }
 
-fn Sent.thread(self) -> Text { "{@sender} {@reference} {@total}" }
-fn Sent.text(self) -> Text { "<{@thread()} {@number} v{@version}>" }
+// As much of a thread as a returned message shows.
+fn Thread.head(self) -> Text { "{@sender} {@reference} {@total}" }
+fn Thread.name(self) -> Text { "{@head()} {@is_wide} {@is_sixteen_bit}" }
+
+// A part whose text names all its other fields, apart from the time. Turkish shows in one letter,
+// which has the same septet in either language.
+data Sent { at: Int, thread: Thread, number: u8, version: Int, is_turkish: Bool = false }
+
+fn Sent.name(self) -> Text { "<{@thread.name()} {@number} v{@version}" }
+
+fn Sent.text(self) -> Text {
+  @name() + if @is_turkish { "ı>" } else { "ì>" }
+}
+
+fn Sent.codes(self) -> List<u8> {
+  if not @thread.is_sixteen_bit { return concat([@name(), "\u{7}>"]) }
+
+  var units = List<u16>(), bytes = List<u8>()
+  units.extend_utf16(@text())
+  for unit in units { bytes.put_be16(unit) }
+  bytes
+}
 
 fn new_joiner() -> Joiner {
   Joiner(Settings { wait_ms: wait, remember_ms: remember }, sample_tables())
 }
 
-fn push(edit target: Joiner, sent: Sent) -> Receipt {
-  data = seven_bit([0, 3, sent.reference, sent.total, sent.number], sent.text())
+fn push(edit target: Joiner, sent: Sent) -> Receipt { push_codes(edit target, sent, sent.codes()) }
+
+fn push_codes(edit target: Joiner, sent: Sent, codes: [u8]) -> Receipt {
+  Thread { sender, reference, is_wide, total, is_sixteen_bit } = sent.thread
+  [high, low] = reference.be_bytes()
+  var elements: List<u8> = if is_wide { [8, 4, high, low] } else { [0, 3, low] }
+  elements.extend([total, sent.number])
+  if sent.is_turkish { elements.extend([0x25, 1, 1]) }
+
+  data = if is_sixteen_bit { sixteen_bit(elements, codes) } else { seven_bit(elements, codes) }
   target.push(Part {
-    sender: sent.sender.bytes,
+    sender: sender.bytes,
     arrived_at_ms: sent.at,
-    coding_scheme: 0,
+    coding_scheme: if is_sixteen_bit { 8 } else { 0 },
     has_header: true,
     user_data: data,
   })
 }
 
-// There are few choices for each field, so that parts often collide.
-fn any_part(edit rng: random.Rng, at: Int) -> Sent {
-  total = 1 + rng.below(3)
-  Sent {
-    at,
-    sender: if rng.below(4) == 0 { "bob" } else { "ann" },
-    reference: if rng.below(4) == 0 { 1 } else { 0 },
-    total: u8(total),
-    number: u8(1 + rng.below(total)),
-    version: rng.below(3),
+fn any_thread(edit rng: random.Rng, sender: Str) -> Thread {
+  is_wide = rng.below(2) == 0
+  Thread {
+    sender,
+    reference: u16(rng.below(if is_wide and rng.below(2) == 0 { 65536 } else { 256 })),
+    is_wide,
+    total: u8(1 + rng.below(3)),
+    is_sixteen_bit: rng.below(2) == 0,
   }
+}
+
+// Returns a thread that's easy to mistake for `thread`.
+fn neighbor(edit rng: random.Rng, thread: Thread) -> Thread {
+  bit = u16(1 << rng.below(if thread.is_wide { 16 } else { 8 }))
+  match rng.below(5) {
+    0 => Thread { ..thread, sender: if rng.below(2) == 0 { "Ann" } else { "anna" } }
+    1 => Thread { ..thread, total: thread.total % 3 + 1 }
+    2 => Thread { ..thread, is_sixteen_bit: not thread.is_sixteen_bit }
+    3 if thread.reference < 256 => Thread { ..thread, is_wide: not thread.is_wide }
+    else => Thread { ..thread, reference: thread.reference ^ bit }
+  }
+}
+
+// A stream has few threads, and each has few versions, so that parts often collide.
+fn any_threads(edit rng: random.Rng) -> List<Thread> {
+  first = any_thread(edit rng, "ann")
+  var threads: List<Thread> = [first, first]
+  for _ in 0..1 + rng.below(5) { threads.push(neighbor(edit rng, first)) }
+
+  threads
+}
+
+fn any_part(edit rng: random.Rng, threads: [Thread], at: Int) -> Sent {
+  thread = threads[rng.below(threads.size)]
+  number = u8(1 + rng.below(thread.total))
+  Sent { at, thread, number, version: rng.below(3), is_turkish: rng.below(6) == 0 }
 }
 
 fn described(message: Message) -> Text {
@@ -61,7 +114,7 @@ type Model {
   waiting: List<Waiting> = [],
   accepted: List<Sent> = [],
   dropped: List<Sent> = [],
-  troubles: List<(Text, Int)> = [],
+  troubles: List<(Thread, Int)> = [],
   returned: List<Text> = [],
 }
 
@@ -72,9 +125,9 @@ fn joined(parts: [Sent]) -> Text {
 fn Model.end(edit self, position: Int, cause: Str, now: Int) {
   Waiting { parts, is_in_doubt } = @waiting.remove(position)
   first = parts[0]
-  head = "{first.thread()} {first.at}"
-  gaps = [1, 2, 3].filter(n => n <= first.total and not parts.any(part => part.number == n))
-  if is_in_doubt or not gaps.is_empty() { @troubles.push((first.thread(), now)) }
+  head = "{first.thread.head()} {first.at}"
+  gaps = [1, 2, 3].filter(n => n <= first.thread.total and not parts.any(part => part.number == n))
+  if is_in_doubt or not gaps.is_empty() { @troubles.push((first.thread, now)) }
   if gaps.is_empty() {
     @returned.push("{head} {if is_in_doubt { "doubtful" } else { "whole" }} {joined(parts)}")
     return
@@ -82,13 +135,13 @@ fn Model.end(edit self, position: Int, cause: Str, now: Int) {
 
   var filled = copy parts
   for gap in gaps {
-    if @dropped.last_where(part => part.thread() == first.thread() and part.number == gap)
+    if @dropped.last_where(part => part.thread == first.thread and part.number == gap)
         is some(part) {
       if first.at - part.at < wait { filled.push(part) }
     }
   }
 
-  guess = if filled.size == first.total { joined(filled) } else { "" }
+  guess = if filled.size == first.thread.total { joined(filled) } else { "" }
   @returned.push("{head} {cause} {joined(parts)} {gaps} {guess}")
 }
 
@@ -99,7 +152,7 @@ fn Model.expire(edit self, now: Int) {
 }
 
 fn Model.position(self, sent: Sent) -> Int? {
-  @waiting.find_where(it => it.parts[0].thread() == sent.thread())
+  @waiting.find_where(it => it.parts[0].thread == sent.thread)
 }
 
 // Returns true for a retransmission.
@@ -116,19 +169,20 @@ fn Model.push(edit self, sent: Sent) -> Bool {
   }
 
   if @position(sent) is none {
-    is_in_doubt = @troubles.any(((thread, at)) => thread == sent.thread() and sent.at - at < wait)
+    is_in_doubt = @troubles.any(((thread, at)) => thread == sent.thread and sent.at - at < wait)
     @waiting.push(Waiting { parts: [], is_in_doubt })
   }
 
-  position = @waiting.find_where(it => it.parts.all(part => part.thread() == sent.thread()))
+  position = @waiting.find_where(it => it.parts.all(part => part.thread == sent.thread))
     else panic("it was just added")
   @waiting[position].parts.push(sent)
-  if @waiting[position].parts.size == sent.total { @end(position, "", sent.at) }
+  if @waiting[position].parts.size == sent.thread.total { @end(position, "", sent.at) }
   false
 }
 
 test "the joiner agrees with a plain model" (seed: u64) {
   var rng = random.new(seed), real = new_joiner(), model = Model {}, now = 0
+  threads = any_threads(edit rng)
   pace = 2 + rng.below(4)
   for _ in 0..120 {
     now += rng.below(pace)
@@ -136,7 +190,7 @@ test "the joiner agrees with a plain model" (seed: u64) {
       model.expire(now)
       real.expire(now)
     } else {
-      sent = any_part(edit rng, now)
+      sent = any_part(edit rng, threads, now)
       receipt = push(edit real, sent)
       expect receipt.is_retransmission == model.push(sent)
       receipt.messages
@@ -150,6 +204,7 @@ test "the joiner agrees with a plain model" (seed: u64) {
 test "whatever the clock does, each accepted part comes back once, in its own place" (seed: u64) {
   var rng = random.new(seed), real = new_joiner(), now = 0
   var accepted = List<Text>(), messages = List<Message>()
+  threads = any_threads(edit rng)
   for _ in 0..120 {
     now += rng.below(7) - 2
     at = match rng.below(40) {
@@ -160,7 +215,7 @@ test "whatever the clock does, each accepted part comes back once, in its own pl
 
     if rng.below(40) == 0 { messages.append(real.flush()) }
 
-    sent = any_part(edit rng, at)
+    sent = any_part(edit rng, threads, at)
     receipt = push(edit real, sent)
     if not receipt.is_retransmission { accepted.push(sent.text()) }
     messages.append(receipt.messages)
@@ -175,17 +230,29 @@ test "whatever the clock does, each accepted part comes back once, in its own pl
     }
 
     expect (message.content is :incomplete(_)) == not gaps.is_empty()
-    thread = "{message.sender.utf8_lossy()} {message.reference else 999} {message.total}"
+    head = "{message.sender.utf8_lossy()} {message.reference else 999} {message.total}"
     numbers = [u8(1), 2, 3].filter(n => n <= message.total and not gaps.has(n))
     pieces = text.split('>').filter(piece => not piece.is_empty())
     expect pieces.size == numbers.size
+    thread = threads.first_where(it => text.starts_with("<{it.name()} ")) else panic("never sent")
+    expect thread.head() == head
     for i, piece in pieces {
-      expect piece.starts_with("<{thread} {numbers[i]} ")
+      expect piece.starts_with("<{thread.name()} {numbers[i]} ")
       returned.push("{piece}>")
     }
   }
 
   expect returned.sorted() == accepted.sorted() and real.waiting() == 0
+}
+
+// Puts a character across each cut between parts: an escape and its septet, or a surrogate pair
+// that's cut after one, two or three bytes.
+fn Sent.codes_across_cuts(self) -> List<u8> {
+  character: List<u8> = if @thread.is_sixteen_bit { [0xd8, 0x3d, 0xdc, 0xb0] } else { [0x1b, 0x65] }
+  cut = 1 + @version % (character.size - 1)
+  before = character[if @number > 1 { cut } else { character.size }..]
+  after = character[..if @number < @thread.total { cut } else { 0 }]
+  concat([before, @codes(), after])
 }
 
 // Each sender has one reference, and reuses it once its last message's parts have all had time to
@@ -194,6 +261,7 @@ test "a lossy, repeating, shuffled link delivers just what got through" (seed: u
   var rng = random.new(seed), link = List<Sent>(), intact = List<Text>(), broken = 0
   for sender in ["ann", "bob", "cy"] {
     var start = rng.below(wait)
+    usual = any_thread(edit rng, sender)
     for version in 0..8 {
       total = 2 + rng.below(2)
       var arrived = List<Sent>()
@@ -201,11 +269,10 @@ test "a lossy, repeating, shuffled link delivers just what got through" (seed: u
         if rng.below(8) == 0 { continue }
         sent = Sent {
           at: start + rng.below(wait),
-          sender,
-          reference: 0,
-          total: u8(total),
+          thread: Thread { ..usual, total: u8(total) },
           number: u8(number),
           version,
+          is_turkish: rng.below(2) == 0,
         }
 
         arrived.push(sent)
@@ -215,7 +282,9 @@ test "a lossy, repeating, shuffled link delivers just what got through" (seed: u
       }
 
       if arrived.size == total {
-        intact.push(joined(arrived))
+        intact.push(
+          arrived.map(sent => sent.text()).join(if usual.is_sixteen_bit { "💰" } else { "€" })
+        )
       } else if arrived.size > 0 {
         broken += 1
       }
@@ -227,8 +296,10 @@ test "a lossy, repeating, shuffled link delivers just what got through" (seed: u
 
   rng.shuffle(edit link)
   var real = new_joiner()
-  messages =
-    link.sorted_by(sent => sent.at).flat_map(sent => push(edit real, sent).messages) + real.flush()
+  messages = link
+      .sorted_by(sent => sent.at)
+      .flat_map(sent => push_codes(edit real, sent, sent.codes_across_cuts()).messages)
+    + real.flush()
   whole =
     messages.filter_map(message => if message.content is :whole(text) { copy text } else { none })
   expect whole.sorted() == intact.sorted() and messages.size == intact.size + broken
