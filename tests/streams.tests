@@ -34,8 +34,8 @@ fn Sent.codes(self) -> List<u8> {
   bytes
 }
 
-fn new_joiner() -> Joiner {
-  Joiner(Settings { wait_ms: wait, remember_ms: remember }, sample_tables())
+fn new_joiner(remember_ms: Int = remember) -> Joiner {
+  Joiner(Settings { wait_ms: wait, remember_ms }, sample_tables())
 }
 
 fn push(edit target: Joiner, sent: Sent) -> Receipt { push_codes(edit target, sent, sent.codes()) }
@@ -111,11 +111,12 @@ fn described(message: Message) -> Text {
 data Waiting { parts: List<Sent>, is_in_doubt: Bool }
 
 type Model {
+  remember_ms: Int,
   waiting: List<Waiting> = [],
   accepted: List<Sent> = [],
   dropped: List<Sent> = [],
   troubles: List<(Thread, Int)> = [],
-  returned: List<Text> = [],
+  returned: List<(Int, Text)> = [],  // When each message began, and its description.
 }
 
 fn joined(parts: [Sent]) -> Text {
@@ -129,7 +130,8 @@ fn Model.end(edit self, position: Int, cause: Str, now: Int) {
   gaps = [1, 2, 3].filter(n => n <= first.thread.total and not parts.any(part => part.number == n))
   if is_in_doubt or not gaps.is_empty() { @troubles.push((first.thread, now)) }
   if gaps.is_empty() {
-    @returned.push("{head} {if is_in_doubt { "doubtful" } else { "whole" }} {joined(parts)}")
+    form = if is_in_doubt { "doubtful" } else { "whole" }
+    @returned.push((first.at, "{head} {form} {joined(parts)}"))
     return
   }
 
@@ -137,17 +139,20 @@ fn Model.end(edit self, position: Int, cause: Str, now: Int) {
   for gap in gaps {
     if @dropped.last_where(part => part.thread == first.thread and part.number == gap)
         is some(part) {
-      if first.at - part.at < wait { filled.push(part) }
+      if (first.at - part.at).abs() < wait { filled.push(part) }
     }
   }
 
   guess = if filled.size == first.thread.total { joined(filled) } else { "" }
-  @returned.push("{head} {cause} {joined(parts)} {gaps} {guess}")
+  @returned.push((first.at, "{head} {cause} {joined(parts)} {gaps} {guess}"))
 }
 
-fn Model.expire(edit self, now: Int) {
-  while @waiting.find_where(it => it.parts[0].at + wait <= now) is some(position) {
-    @end(position, "expired", @waiting[position].parts[0].at + wait)
+// Ends the messages whose wait is over by `now`, oldest first.
+fn Model.expire(edit self, now: Int, cause: Str = "expired") {
+  while @waiting.find_min_by(it => it.parts[0].at) is some(position) {
+    deadline = @waiting[position].parts[0].at + wait
+    if deadline > now { return }
+    @end(position, cause, deadline)
   }
 }
 
@@ -158,12 +163,17 @@ fn Model.position(self, sent: Sent) -> Int? {
 // Returns true for a retransmission.
 fn Model.push(edit self, sent: Sent) -> Bool {
   @expire(sent.at)
-  if @accepted.any(part => part.text() == sent.text() and sent.at - part.at < remember) {
+  if @accepted.any(part => part.text() == sent.text() and sent.at - part.at < @remember_ms)
+      or @waiting.any(it => it.parts.any(part => part.text() == sent.text())) {
     @dropped.push(sent)
     return true
   }
 
   @accepted.push(sent)
+  if @position(sent) is some(at) and @waiting[at].parts[0].at - sent.at >= wait {
+    @end(at, "expired", @waiting[at].parts[0].at + wait)
+  }
+
   if @position(sent) is some(at) and @waiting[at].parts.any(part => part.number == sent.number) {
     @end(at, "conflict({sent.number})", sent.at)
   }
@@ -180,23 +190,38 @@ fn Model.push(edit self, sent: Sent) -> Bool {
   false
 }
 
-test "the joiner agrees with a plain model" (seed: u64) {
-  var rng = random.new(seed), real = new_joiner(), model = Model {}, now = 0
+// The model forgets nothing, so this also shows that no answer depends on what has been swept.
+test "the joiner agrees with a plain model, while time steps back by up to a wait" (seed: u64) {
+  var rng = random.new(seed), clock = 0
+  remember_ms = [wait, wait + 1, remember][rng.below(3)]
+  var real = new_joiner(remember_ms), model = Model { remember_ms }
   threads = any_threads(edit rng)
   pace = 2 + rng.below(4)
+  largest_step_back = [0, 1, wait, wait][rng.below(4)]
   for _ in 0..120 {
-    now += rng.below(pace)
-    messages = if rng.below(8) == 0 {
-      model.expire(now)
-      real.expire(now)
-    } else {
-      sent = any_part(edit rng, threads, now)
-      receipt = push(edit real, sent)
-      expect receipt.is_retransmission == model.push(sent)
-      receipt.messages
+    clock += rng.below(if rng.below(20) == 0 { 4 * wait } else { pace })
+    now = clock - if rng.below(2) == 0 { rng.below(largest_step_back + 1) } else { 0 }
+    messages = match rng.below(40) {
+      0 => {
+        model.expire(Int.max_value(), "flushed")
+        real.flush()
+      }
+      1..=5 => {
+        model.expire(now)
+        real.expire(now)
+      }
+      else => {
+        sent = any_part(edit rng, threads, now)
+        receipt = push(edit real, sent)
+        expect receipt.is_retransmission == model.push(sent)
+        receipt.messages
+      }
     }
 
-    expect messages.map(described).sorted() == replace(edit model.returned, []).sorted()
+    // Messages that began together may come in any order.
+    expected = replace(edit model.returned, [])
+    expect messages.map(described).sorted() == expected.map(it => it.1).sorted()
+    expect messages.map(message => message.began_at_ms) == expected.map(it => it.0)
     expect real.waiting() == model.waiting.size
   }
 }
