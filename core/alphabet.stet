@@ -40,11 +40,7 @@ pub fn Alphabet.knows(self, languages: Languages) -> Bool {
 // Decodes consecutive parts as one text. What isn't a character becomes U+FFFD.
 pub fn Alphabet.decode(self, coding: Coding, bodies: [Body]) -> Text {
   // The text depends on the codes, and not on where they were cut.
-  spec codes = bodies.flat_map(body => body.codes)
-  claim if coding is :sixteen_bit { result == utf8_of_utf16(paired(codes)) }
-  claim if coding is :seven_bit {
-    result == utf8_of_utf16(@spelled(bodies.flat_map(septets_of)))
-  }
+  claim result == @text_of(coding, bodies)
 
   Text.from_utf16(match coding {
     :seven_bit => @spell(bodies)
@@ -107,6 +103,15 @@ fn pair_up(bytes: [u8]) -> List<u16> {
 }
 
 // The rest says what a text is, given all of its codes in one list, with no trace of the cuts.
+
+pub spec fn Alphabet.text_of(self, coding: Coding, bodies: [Body]) -> [u8] {
+  opaque
+
+  utf8_of_utf16(match coding {
+    :seven_bit => @spelled(bodies.flat_map(septets_of))
+    :sixteen_bit => paired(bodies.flat_map(body => body.codes))
+  })
+}
 
 spec fn paired(bytes: [u8]) -> [u16] {
   range_list(0, bytes.size.ceil_div(2)).map(i => bytes.be16(2 * i) else replacement)

@@ -97,26 +97,98 @@ pub fn Draft.gaps(self) -> List<u8> {
   gaps
 }
 
+pub spec fn Draft.text_of(self, alphabet: Alphabet, run: [Segment]) -> [u8] {
+  alphabet.text_of(@label.coding, run.map(segment => segment.body))
+}
+
 pub fn Draft.text(self, alphabet: Alphabet) -> Text {
   proved require @is_complete()
-  claim result == alphabet.decode(@label.coding, @segments.map(segment => segment.body))
+  claim result == @text_of(alphabet, @segments)
 
   @decode(alphabet, @segments)
 }
 
+spec fn Fragment.covers(self, number: Int) -> Bool { @first <= number <= @last }
+
+// A fragment runs from one gap to the next, and has the text of just the parts in between.
+spec fn Draft.has_run(self, alphabet: Alphabet, fragment: Fragment) -> Bool {
+  run = @segments.filter(segment => fragment.covers(segment.number))
+  0 < run.size == fragment.last - fragment.first + 1
+    and (every segment in @segments {
+      segment.number != fragment.first - 1 and segment.number != fragment.last + 1
+    })
+    and fragment.text == @text_of(alphabet, run)
+}
+
+// The fragments are in order, and each part is in exactly one.
+pub spec fn Draft.is_cut_into(self, alphabet: Alphabet, fragments: [Fragment]) -> Bool {
+  opaque
+
+  (every fragment in fragments { @has_run(alphabet, fragment) })
+    and (every i in 0..fragments.size, j in i + 1..fragments.size {
+      fragments[i].last < fragments[j].first
+    })
+    and (every segment in @segments {
+      any fragment in fragments { fragment.covers(segment.number) }
+    })
+}
+
 // Each run of parts is decoded by itself, so that no character is made from both sides of a gap.
 pub fn Draft.fragments(self, alphabet: Alphabet) -> List<Fragment> {
+  claim @is_cut_into(alphabet, result)
+
   var fragments = List<Fragment>(), start = 0
   for at, segment in @segments {
+    invariant 0 <= start <= at and (at < @segments.size or start == at)
+    invariant every i in start..min(at + 1, @segments.size) {
+      @segments[i].number == @segments[start].number + i - start
+    }
+
+    invariant if 0 < start < @segments.size {
+      @segments[start - 1].number + 1 < @segments[start].number
+    }
+
+    invariant every fragment in fragments { @has_run(alphabet, fragment) }
+    invariant every fragment in fragments {
+      start > 0 and fragment.last <= @segments[start - 1].number
+    }
+
+    invariant every i in 0..fragments.size, j in i + 1..fragments.size {
+      fragments[i].last < fragments[j].first
+    }
+
+    invariant every i in 0..start {
+      any fragment in fragments { fragment.covers(@segments[i].number) }
+    }
+
     if @segments.get(at + 1) is some(next) and next.number - 1 == segment.number { continue }
     text = @decode(alphabet, @segments[start..at + 1])
     fragments.push(Fragment { first: @segments[start].number, last: segment.number, text })
+    proof run_is_slice(self, start, at, fragments[fragments.size - 1])
     start = at + 1
   }
 
   fragments
 }
 
+proof fn run_is_slice(draft: Draft, start: Int, end: Int, fragment: Fragment) {
+  require 0 <= start <= end < draft.segments.size
+  require fragment.first == draft.segments[start].number,
+    fragment.last == draft.segments[end].number
+  claim draft.segments.filter(segment => fragment.covers(segment.number))
+    == draft.segments[start..end + 1]
+
+  before = draft.segments[..start]
+  run = draft.segments[start..end + 1]
+  after = draft.segments[end + 1..]
+  prove draft.segments == before + run + after
+  prove before.filter(segment => fragment.covers(segment.number)) == []
+  prove run.filter(segment => fragment.covers(segment.number)) == run
+  prove after.filter(segment => fragment.covers(segment.number)) == []
+}
+
 fn Draft.decode(self, alphabet: Alphabet, run: [Segment]) -> Text {
+  claim result == @text_of(alphabet, run)
+
   alphabet.decode(@label.coding, run.map(segment => segment.body))
 }
