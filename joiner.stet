@@ -4,10 +4,12 @@
 // A panic would end the gateway, so every index and sum has to be proved.
 must only panic explicitly
 
+part terms
+
 import ./core/alphabet { Alphabet, BadTables, Table }
 import ./core/draft { Draft, Fragment, Label, Segment }
 import ./core/recent { Recent }
-import ./core/times { Deadline, is_within }
+import ./core/times { Deadline, end_of_time, is_within }
 import ./core/user_data { Body, Refusal, UserData }
 
 pub data Settings {
@@ -80,11 +82,19 @@ pub type Joiner {
   accepted: Recent<Segment, ()> = Recent.new(),
   in_doubt: Recent<Label, ()> = Recent.new(),
   dropped: Recent<(Label, u8), Retransmission> = Recent.new(),  // The latest for each number.
+  // The draft behind each numbered message that has ever been returned. Only proofs see this.
+  returned: ProofOnly<List<Draft>> = proof_only([]),
 }
+  claim 0 < @settings.wait_ms <= @settings.remember_ms
   // A draft is only ever found under its own sender and reference.
   claim every label, draft in @drafts { draft.label == label }
   // A message doesn't wait once it has all its parts.
   claim every _, draft in @drafts { 0 < draft.segments.size < draft.label.total }
+  // Nor does it wait for ever.
+  claim every label, draft in @drafts {
+    @timers.items().has(Timer { began_at: draft.began_at, label })
+  }
+  claim is_heap(@timers.items(), is_earlier)
 
 // The tables are copied.
 export fn Joiner.new(settings: Settings, tables: [Table]) -> Joiner fails BadSetup {
@@ -146,17 +156,15 @@ export fn Joiner.push(edit self, part: Part) -> Receipt fails Refusal {
 // Returns the messages whose wait is over, oldest first.
 export fn Joiner.expire(edit self, now_ms: Int) -> List<Message> {
   claim every message in result { has_gaps(message) }
-  claim every label, draft in old @drafts {
-    @deadline(draft.began_at) <= now_ms or @drafts.get(label) == draft
-  }
+
+  // Just the messages that were due stop waiting, and each is returned once.
+  claim every label: Label { @drafts.get(label) == (old self).waiting_at(label, now_ms) }
+  claim @gave_up(old self, result, now_ms, :expired)
+  claim every segment: Segment { @copies_of(segment) == (old self).copies_of(segment) }
 
   claim @settings == old @settings
 
-  var messages = List<Message>()
-  while @timers.peek() is some(next) and @deadline(next.began_at) <= now_ms {
-    timer = @timers.pop(is_earlier) else break
-    @ring(timer, :expired, edit messages)
-  }
+  messages = @give_up_until(now_ms, :expired)
 
   // The next call may be stamped up to a wait before this one, and has to find all that it needs.
   earliest = i128(now_ms) - @settings.wait_ms
@@ -170,10 +178,12 @@ export fn Joiner.expire(edit self, now_ms: Int) -> List<Message> {
 export fn Joiner.flush(edit self) -> List<Message> {
   claim every message in result { has_gaps(message) }
 
-  var messages = List<Message>()
-  while @timers.pop(is_earlier) is some(timer) { @ring(timer, :flushed, edit messages) }
+  // Nothing is left waiting, and each message that was is returned once.
+  claim @waiting() == 0
+  claim @gave_up(old self, result, end_of_time, :flushed)
+  claim every segment: Segment { @copies_of(segment) == (old self).copies_of(segment) }
 
-  messages
+  @give_up_until(end_of_time, :flushed)
 }
 
 // Returns how many messages are waiting for parts.
@@ -181,10 +191,62 @@ export fn Joiner.waiting(self) -> Int { @drafts.size }
 
 fn Joiner.deadline(self, from: Int) -> Deadline { i128(from) + @settings.wait_ms }
 
-fn Joiner.ring(edit self, timer: Timer, cause: Cause, edit messages: List<Message>) {
-  if @drafts.get(timer.label) is some(draft) and draft.began_at == timer.began_at {
-    messages.push(@give_up(timer.label, cause, @deadline(timer.began_at)))
+fn Joiner.give_up_until(edit self, now: Deadline, cause: Cause) -> List<Message> {
+  claim every label: Label { @drafts.get(label) == (old self).waiting_at(label, now) }
+  claim @gave_up(old self, result, now, cause)
+  claim every segment: Segment { @copies_of(segment) == (old self).copies_of(segment) }
+
+  spec start = self
+  var messages = List<Message>()
+  while @timers.peek() is some(next) and @deadline(next.began_at) <= now {
+    invariant @accounts_for(start, messages)
+    invariant every segment: Segment { @copies_of(segment) == start.copies_of(segment) }
+    invariant every label: Label {
+      @drafts.get(label) == start.drafts.get(label)
+        or (not @drafts.has(label) and start.waiting_at(label, now) is none)
+    }
+
+    invariant every label, draft in start.drafts {
+      @drafts.has(label) or @returned[start.returned.size..].has(draft)
+    }
+
+    invariant every i in start.returned.size..@returned.size {
+      start.is_due(@returned[i], now) and start.drafts.get(@returned[i].label) == @returned[i]
+    }
+
+    invariant every message in messages { ended_by(message, cause) }
+    invariant every message in messages {
+      every timer in @timers.items() { message.began_at_ms <= timer.began_at }
+    }
+
+    invariant is_oldest_first(messages)
+    decreases @timers.size
+
+    draft = @pop_timer() else continue
+    messages.push(@give_up(draft, cause, @deadline(draft.began_at)))
   }
+
+  proof heap_root_is_minimum(@timers.items(), is_earlier)
+  messages
+}
+
+// Removes the earliest timer, and returns its draft if that was still waiting.
+fn Joiner.pop_timer(edit self) -> Draft? {
+  claim @timers.size == max(old @timers.size - 1, 0)
+  claim every timer in @timers.items() { (old @timers).items().has(timer) }
+  claim if result is some(draft) {
+    (old @drafts).get(draft.label) == draft
+      and (old @timers).peek()?.began_at == draft.began_at
+      and every timer in @timers.items() { draft.began_at <= timer.began_at }
+  }
+
+  claim every label: Label {
+    @drafts.get(label) == if result?.label == label { none } else { (old @drafts).get(label) }
+  }
+
+  timer = try @timers.pop(is_earlier)
+  if @drafts.get(timer.label)?.began_at != timer.began_at { return none }
+  @drafts.swap_remove(timer.label)
 }
 
 // If times have stepped back, a draft can outlast the memory of its own parts.
@@ -226,7 +288,7 @@ fn Joiner.accept(edit self, take segment: Segment, now: Int) -> List<Message> {
   claim if earlier_draft is some(draft) and draft.has(segment.number) {
     result.size == 1
       and result[0].content is :incomplete(incomplete)
-      and incomplete.fragments == draft.fragments(@alphabet)
+      and draft.is_cut_into(@alphabet, incomplete.fragments)
       and @drafts.get(segment.label) is some(next)
       and next.segments == [segment]
   }
@@ -235,7 +297,8 @@ fn Joiner.accept(edit self, take segment: Segment, now: Int) -> List<Message> {
   if @drafts.get(segment.label) is some(earlier)
       and reason_to_end(earlier, segment.number, now, @settings.wait_ms) is some(cause) {
     ended_at: Deadline = if cause is :expired { @deadline(earlier.began_at) } else { now }
-    messages.push(@give_up(segment.label, cause, ended_at))
+    ended = @drafts.swap_remove(segment.label) else panic("it was just found")
+    messages.push(@give_up(ended, cause, ended_at))
   }
 
   @accepted.put(segment, (), i128(now) + @settings.remember_ms)
@@ -258,13 +321,9 @@ fn Joiner.begin(edit self, label: Label, now: Int) -> Draft {
 fn Joiner.finish(edit self, draft: Draft, now: Int) -> Message {
   proved require draft.is_complete()
 
-  claim result.content
-    == if draft.is_in_doubt {
-      :doubtful(draft.text(@alphabet))
-    } else {
-      :whole(draft.text(@alphabet))
-    }
+  claim reports(@alphabet, result, draft) and @returned == old @returned + [draft]
 
+  @returned = proof_only(@returned + [draft])
   text = draft.text(@alphabet)
   if not draft.is_in_doubt { return message_of(draft, :whole(text)) }
 
@@ -273,22 +332,14 @@ fn Joiner.finish(edit self, draft: Draft, now: Int) -> Message {
   message_of(draft, :doubtful(text))
 }
 
-fn Joiner.give_up(edit self, label: Label, cause: Cause, ended_at: Deadline) -> Message {
-  proved require @drafts.has(label)
+fn Joiner.give_up(edit self, draft: Draft, cause: Cause, ended_at: Deadline) -> Message {
+  proved require not draft.is_complete()
 
-  // Exactly the parts that are missing are listed.
-  spec ended = (old @drafts)[label]
-  claim result.content is :incomplete(incomplete)
-    and (every number: u8 { incomplete.gaps.has(number) == ended.lacks(number) })
-    and incomplete.fragments == ended.fragments(@alphabet)
-  claim has_gaps(result) and result.sender == label.sender
-  claim not @drafts.has(label)
-  claim every other: Label {
-    other == label or @drafts.get(other) == (old @drafts).get(other)
-  }
+  claim reports(@alphabet, result, draft) and @returned == old @returned + [draft]
+  claim has_gaps(result) and ended_by(result, cause)
 
-  draft = @drafts.swap_remove(label) else panic("it was just found")
-  @doubt(label, ended_at)
+  @returned = proof_only(@returned + [draft])
+  @doubt(draft.label, ended_at)
   fragments = draft.fragments(@alphabet)
   incomplete = Incomplete { cause, gaps: draft.gaps(), fragments, guess: @guess(draft) }
   message_of(draft, :incomplete(incomplete))
@@ -317,10 +368,6 @@ fn Joiner.doubt(edit self, label: Label, ended_at: Deadline) {
   // Any that's longer still came from a time far in the future, and would never lapse.
   if @in_doubt.until(label) is some(held) and until < held <= ended_at + 3 * wait { return }
   @in_doubt.put(label, (), until)
-}
-
-spec fn has_gaps(message: Message) -> Bool {
-  message.content is :incomplete(incomplete) and incomplete.gaps.size > 0
 }
 
 fn message_of(draft: Draft, take content: Content) -> Message {

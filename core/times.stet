@@ -3,6 +3,9 @@
 // A time, or a time with a wait added to it.
 pub type Deadline = i128 where -(1 << 64) <= it <= 1 << 64
 
+// No deadline is later than this.
+pub const end_of_time: Deadline = 1 << 64
+
 // Returns true if the two times are less than `span` apart, in either order.
 pub fn is_within(span: Int, a: Int, b: Int) -> Bool { (i128(a) - i128(b)).abs() < span }
 
