@@ -10,7 +10,7 @@ import ./core/alphabet { Alphabet, BadTables, Table }
 import ./core/draft { Draft, Fragment, Label, Segment }
 import ./core/recent { Recent }
 import ./core/times { Deadline, end_of_time, is_within }
-import ./core/user_data { Body, Refusal, UserData }
+import ./core/user_data { Body, Place, Refusal, UserData }
 
 pub data Settings {
   // How long a message waits for its other parts, from when its first one arrives.
@@ -106,6 +106,12 @@ export fn Joiner.new(settings: Settings, tables: [Table]) -> Joiner fails BadSet
 // Takes one part, after expiring what was due when it arrived. A part that's refused changes
 // nothing.
 export fn Joiner.push(edit self, part: Part) -> Receipt fails Refusal {
+  spec parsed = user_data.read(part.coding_scheme, part.has_header, part.user_data)
+  spec arrival = part.arrived_at_ms
+
+  // A part is refused just if it can't be read, or has no sender or no table.
+  claim succeeds
+    == (parsed succeeds and part.sender.size > 0 and @alphabet.knows(parsed.body.languages))
   claim if fails { identical(self, old self) }
 
   // A part never adds to or ends another sender's message, unless that was due to expire.
@@ -117,6 +123,43 @@ export fn Joiner.push(edit self, part: Part) -> Receipt fails Refusal {
 
   claim if succeeds {
     every message in result.messages { has_gaps(message) or message.sender == part.sender }
+  }
+
+  // A part that isn't dropped joins its own message or begins one, and so is in one more message
+  // than it was. Each message that stops waiting is in the receipt.
+  claim if succeeds
+      and segment_of(part.sender, parsed) is some(segment)
+      and not result.is_retransmission {
+    @placed(segment, arrival, (old self).waiting_at(segment.label, arrival), result.messages)
+      and @accounts_for(old self, result.messages)
+      and @gained(old self, segment)
+      and every label: Label {
+        label == segment.label or @drafts.get(label) == (old self).waiting_at(label, arrival)
+      }
+  }
+
+  // Each message that was due is returned as expired.
+  claim if succeeds {
+    every _, draft in old @drafts {
+      if @is_due(draft, arrival) {
+        any message in result.messages {
+          reports(@alphabet, message, draft) and ended_by(message, :expired)
+        }
+      }
+    }
+  }
+
+  // A part that's dropped adds to no message, and delivers none.
+  claim if succeeds and result.is_retransmission {
+    @gave_up(old self, result.messages, arrival, :expired)
+  }
+
+  // A part with no reference comes back whole at once, after the messages that were due.
+  claim if succeeds and parsed.place is none {
+    not result.is_retransmission
+      and result.messages.last() is some(last)
+      and reports_unnumbered(@alphabet, last, part, parsed)
+      and @gave_up(old self, result.messages[..result.messages.size - 1], arrival, :expired)
   }
 
   UserData { coding, place, body } =
@@ -158,9 +201,7 @@ export fn Joiner.expire(edit self, now_ms: Int) -> List<Message> {
   claim every message in result { has_gaps(message) }
 
   // Just the messages that were due stop waiting, and each is returned once.
-  claim every label: Label { @drafts.get(label) == (old self).waiting_at(label, now_ms) }
   claim @gave_up(old self, result, now_ms, :expired)
-  claim every segment: Segment { @copies_of(segment) == (old self).copies_of(segment) }
 
   claim @settings == old @settings
 
@@ -181,7 +222,6 @@ export fn Joiner.flush(edit self) -> List<Message> {
   // Nothing is left waiting, and each message that was is returned once.
   claim @waiting() == 0
   claim @gave_up(old self, result, end_of_time, :flushed)
-  claim every segment: Segment { @copies_of(segment) == (old self).copies_of(segment) }
 
   @give_up_until(end_of_time, :flushed)
 }
@@ -192,9 +232,7 @@ export fn Joiner.waiting(self) -> Int { @drafts.size }
 fn Joiner.deadline(self, from: Int) -> Deadline { i128(from) + @settings.wait_ms }
 
 fn Joiner.give_up_until(edit self, now: Deadline, cause: Cause) -> List<Message> {
-  claim every label: Label { @drafts.get(label) == (old self).waiting_at(label, now) }
   claim @gave_up(old self, result, now, cause)
-  claim every segment: Segment { @copies_of(segment) == (old self).copies_of(segment) }
 
   spec start = self
   var messages = List<Message>()
@@ -274,6 +312,8 @@ fn Joiner.accept(edit self, take segment: Segment, now: Int) -> List<Message> {
   }
 
   claim every message in result { message.sender == segment.label.sender }
+  claim @accounts_for(old self, result) and @placed(old segment, now, earlier_draft, result)
+  claim @gained(old self, old segment)
 
   // A message is only complete if each of its other parts was waiting.
   claim if result.any(message => not has_gaps(message)) {
@@ -301,8 +341,16 @@ fn Joiner.accept(edit self, take segment: Segment, now: Int) -> List<Message> {
     messages.push(@give_up(ended, cause, ended_at))
   }
 
+  prove every held: Segment { @copies_of(held) == (old self).copies_of(held) }
+  spec cleared = self
+
   @accepted.put(segment, (), i128(now) + @settings.remember_ms)
   var draft = @drafts.swap_remove(segment.label) else @begin(segment.label, now)
+  prove every held: Segment {
+    @copies_of(held) + (if draft.segments.has(held) { 1 } else { 0 }) == cleared.copies_of(held)
+  }
+
+  prove not draft.segments.has(segment)
   draft.add(segment)
   if draft.is_complete() {
     messages.push(@finish(draft, now))

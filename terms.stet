@@ -34,6 +34,20 @@ spec fn reports(alphabet: Alphabet, message: Message, draft: Draft) -> Bool {
     }
 }
 
+spec fn reports_unnumbered(
+  alphabet: Alphabet,
+  message: Message,
+  part: Part,
+  parsed: UserData,
+) -> Bool {
+  message.sender == part.sender
+    and message.reference is none
+    and message.total == 1
+    and message.began_at_ms == part.arrived_at_ms
+    and message.content is :whole(text)
+    and text == alphabet.text_of(parsed.coding, [parsed.body])
+}
+
 // `returned` has grown by one draft for each of the messages, which reports it. This is what ties
 // that list to what the gateway really gets.
 spec fn Joiner.accounts_for(self, before: Joiner, messages: [Message]) -> Bool {
@@ -50,6 +64,13 @@ spec fn Joiner.copies_of(self, segment: Segment) -> Int {
   @returned.count(ended => ended.segments.has(segment)) + if is_waiting { 1 } else { 0 }
 }
 
+// This part is in one more message than it was, and no other is gained or lost.
+spec fn Joiner.gained(self, before: Joiner, segment: Segment) -> Bool {
+  every held: Segment {
+    @copies_of(held) == before.copies_of(held) + if held == segment { 1 } else { 0 }
+  }
+}
+
 spec fn Joiner.is_due(self, draft: Draft, now: Int) -> Bool {
   draft.began_at + @settings.wait_ms <= now
 }
@@ -60,9 +81,12 @@ spec fn Joiner.waiting_at(self, label: Label, now: Int) -> Draft? {
   if @is_due(draft, now) { none } else { draft }
 }
 
-// The messages are those of the drafts that were due by `now`, oldest first.
+// Just the drafts that were due by `now` have stopped waiting. The messages are theirs, one for
+// each and oldest first, so no part is gained or lost.
 spec fn Joiner.gave_up(self, before: Joiner, messages: [Message], now: Int, cause: Cause) -> Bool {
   @accounts_for(before, messages)
+    and (every label: Label { @drafts.get(label) == before.waiting_at(label, now) })
+    and (every segment: Segment { @copies_of(segment) == before.copies_of(segment) })
     and (every _, draft in before.drafts {
       if before.is_due(draft, now) { @returned[before.returned.size..].has(draft) }
     })
@@ -71,4 +95,48 @@ spec fn Joiner.gave_up(self, before: Joiner, messages: [Message], now: Int, caus
     })
     and (every message in messages { ended_by(message, cause) })
     and is_oldest_first(messages)
+}
+
+// A part of a long message is known by its sender and by all that its header says.
+spec fn segment_of(sender: [u8], parsed: UserData) -> Segment? {
+  Place { reference, is_wide, total, number } = try parsed.place
+  label = Label { sender, reference, is_wide, total, coding: parsed.coding }
+  Segment { label, number, body: parsed.body }
+}
+
+// The part was added to `earlier`, the draft that was waiting under its label, if it fits there.
+// Otherwise it began a new draft, and `earlier` is among the messages, with the reason.
+spec fn Joiner.placed(
+  self,
+  segment: Segment,
+  now: Int,
+  earlier: Draft?,
+  messages: [Message],
+) -> Bool {
+  // If it isn't waiting, then it was the last to be returned, and complete.
+  found = @drafts.get(segment.label) else @returned.last()
+  draft = found else return false
+  is_new = draft.began_at == now and draft.segments == [segment]
+  if not @drafts.has(segment.label)
+      and not (messages.last() is some(last)
+        and reports(@alphabet, last, draft)
+        and not has_gaps(last)) {
+    return false
+  }
+
+  some(before) = earlier else return is_new
+
+  is_in_time = (before.began_at - now).abs() < @settings.wait_ms
+  if is_in_time and not before.has(segment.number) {
+    return draft.began_at == before.began_at
+      and draft.is_in_doubt == before.is_in_doubt
+      and every held: Segment {
+        draft.segments.has(held) == (before.segments.has(held) or held == segment)
+      }
+  }
+
+  cause = if is_in_time { Cause.conflict(segment.number) } else { :expired }
+  is_new and any message in messages {
+    reports(@alphabet, message, before) and ended_by(message, cause)
+  }
 }

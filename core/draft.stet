@@ -36,7 +36,10 @@ pub fn Draft.add(edit self, take segment: Segment) {
 
   // Nothing is overwritten.
   claim @segments.size == old @segments.size + 1 and @segments.has(segment)
-  claim every held in old @segments { @segments.has(held) }
+  claim every held: Segment {
+    @segments.has(held) == ((old @segments).has(held) or held == segment)
+  }
+
   claim every number: u8 {
     @has(number) == ((old self).has(number) or number == segment.number)
   }
