@@ -4,7 +4,7 @@
 // A panic would end the gateway, so every index and sum has to be proved.
 must only panic explicitly
 
-part terms
+part terms, laws
 
 import ./core/alphabet { Alphabet, BadTables, Table }
 import ./core/draft { Draft, Fragment, Label, Segment }
@@ -149,6 +149,20 @@ export fn Joiner.push(edit self, part: Part) -> Receipt fails Refusal {
     }
   }
 
+  // A part is dropped just if the same one is remembered or still waiting. Otherwise it's
+  // remembered from now on. Nothing else is, and nothing is forgotten early.
+  claim if succeeds and segment_of(part.sender, parsed) is some(segment) {
+    result.is_retransmission == (old self).has_seen(segment, arrival)
+      and (result.is_retransmission or @accepted.until(segment) == arrival + @settings.remember_ms)
+  }
+
+  claim if succeeds {
+    every held: Segment {
+      @keeps_memory(old self, held, arrival)
+        or (held == segment_of(part.sender, parsed) and not result.is_retransmission)
+    }
+  }
+
   // A part that's dropped adds to no message, and delivers none.
   claim if succeeds and result.is_retransmission {
     @gave_up(old self, result.messages, arrival, :expired)
@@ -191,6 +205,7 @@ export fn Joiner.push(edit self, part: Part) -> Receipt fails Refusal {
   }
 
   segment = Segment { label, number: at.number, body }
+  prove segment_of(part.sender, parsed) == segment
   is_retransmission = @is_retransmission(segment, now)
   if is_retransmission { @set_aside(segment, now) } else { messages.append(@accept(segment, now)) }
   Receipt { is_retransmission, messages }
@@ -203,6 +218,7 @@ export fn Joiner.expire(edit self, now_ms: Int) -> List<Message> {
   // Just the messages that were due stop waiting, and each is returned once.
   claim @gave_up(old self, result, now_ms, :expired)
 
+  claim every segment: Segment { @keeps_memory(old self, segment, now_ms) }
   claim @settings == old @settings
 
   messages = @give_up_until(now_ms, :expired)
@@ -222,6 +238,8 @@ export fn Joiner.flush(edit self) -> List<Message> {
   // Nothing is left waiting, and each message that was is returned once.
   claim @waiting() == 0
   claim @gave_up(old self, result, end_of_time, :flushed)
+
+  claim identical(@accepted, old @accepted)
 
   @give_up_until(end_of_time, :flushed)
 }
@@ -314,6 +332,10 @@ fn Joiner.accept(edit self, take segment: Segment, now: Int) -> List<Message> {
   claim every message in result { message.sender == segment.label.sender }
   claim @accounts_for(old self, result) and @placed(old segment, now, earlier_draft, result)
   claim @gained(old self, old segment)
+  claim @accepted.until(old segment) == now + @settings.remember_ms
+  claim every other: Segment {
+    other == old segment or @accepted.until(other) == (old @accepted).until(other)
+  }
 
   // A message is only complete if each of its other parts was waiting.
   claim if result.any(message => not has_gaps(message)) {

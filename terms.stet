@@ -140,3 +140,16 @@ spec fn Joiner.placed(
     reports(@alphabet, message, before) and ended_by(message, cause)
   }
 }
+
+// The same part is remembered, or is in a message that's still waiting.
+spec fn Joiner.has_seen(self, segment: Segment, now: Int) -> Bool {
+  (@accepted.until(segment) is some(until) and now < until)
+    or (@waiting_at(segment.label, now) is some(draft) and draft.segments.has(segment))
+}
+
+// A part is remembered for as long as it was, unless that ended a whole wait before `now`.
+spec fn Joiner.keeps_memory(self, before: Joiner, segment: Segment, now: Int) -> Bool {
+  some(until) = before.accepted.until(segment) else return @accepted.until(segment) is none
+  @accepted.until(segment) == until
+    or (@accepted.until(segment) is none and until + @settings.wait_ms <= now)
+}

@@ -11,6 +11,9 @@ pub fn Recent.new() -> Recent<K, V> { Recent { entries: Map(), next_to_sweep: 0 
 pub fn Recent.size(self) -> Size { @entries.size }
 
 pub fn Recent.put(edit self, take key: K, take value: V, until: i128) {
+  claim @until(old key) == until
+  claim every other: K { other == old key or @until(other) == (old self).until(other) }
+
   _ = @entries.put(key, Entry { value, until })
 }
 
@@ -30,6 +33,11 @@ const sweep_size = 4
 // Frees any of the next few entries that have lapsed. Doing a little each time means that no call
 // pauses, and that one call with a wild time can't wipe out everything.
 pub fn Recent.sweep<K: Key + Owned + Copy, V: Owned>(edit self, now: i128) {
+  claim every key: K {
+    @until(key) == (old self).until(key)
+      or (@until(key) is none and (old self).until(key) is some(until) and until <= now)
+  }
+
   for _ in 0..sweep_size {
     if @entries.is_empty() { return }
     if @next_to_sweep >= @entries.size { @next_to_sweep = 0 }
