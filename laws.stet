@@ -53,3 +53,51 @@ pub fn a_copy_is_dropped(
 
   proof_only(again.is_retransmission and every message in again.messages { has_gaps(message) })
 }
+
+// Take any calls on a new joiner, and then a flush. Each numbered message that came back reports
+// one draft, and those drafts hold a part just as many times as it was accepted.
+pub fn no_part_vanishes(
+  settings: Settings,
+  tables: [Table],
+  calls: [Call],
+  segment: Segment,
+) -> ProofOnly<Bool> {
+  claim result
+
+  var joiner = Joiner(settings, tables) catch _ { return proof_only(true) }
+  spec start = joiner
+  spec var times_accepted = 0
+  spec var numbered = List<Message>()
+  for call in calls {
+    invariant joiner.accounts_for(start, numbered)
+    invariant joiner.copies_of(segment) == times_accepted
+
+    match call {
+      :push(part) => {
+        receipt = joiner.push(part) catch _ { continue }
+        spec parsed = user_data.read(part.coding_scheme, part.has_header, part.user_data)
+        spec is_accepted =
+          segment_of(part.sender, parsed) == segment and not receipt.is_retransmission
+        spec times_accepted += if is_accepted { 1 } else { 0 }
+        spec numbered += receipt.messages[
+          ..receipt.messages.size - if parsed.place is none { 1 } else { 0 }
+        ]
+      }
+      :expire(now) => {
+        messages = joiner.expire(now)
+        spec numbered += messages
+      }
+      :flush => {
+        messages = joiner.flush()
+        spec numbered += messages
+      }
+    }
+  }
+
+  last = joiner.flush()
+  proof_only(
+    joiner.accounts_for(start, numbered + last)
+      and joiner.returned.size == (numbered + last).size
+      and joiner.returned.count(draft => draft.segments.has(segment)) == times_accepted
+  )
+}
