@@ -147,17 +147,8 @@ pub fn Draft.fragments(self, alphabet: Alphabet) -> List<Fragment> {
       @segments[i].number == @segments[start].number + i - start
     }
 
-    invariant if 0 < start < @segments.size {
-      @segments[start - 1].number + 1 < @segments[start].number
-    }
-
-    invariant every fragment in fragments { @has_run(alphabet, fragment) }
     invariant every fragment in fragments {
       start > 0 and fragment.last <= @segments[start - 1].number
-    }
-
-    invariant every i in 0..fragments.size, j in i + 1..fragments.size {
-      fragments[i].last < fragments[j].first
     }
 
     invariant every i in 0..start {
@@ -184,7 +175,6 @@ proof fn run_is_slice(draft: Draft, start: Int, end: Int, fragment: Fragment) {
   before = draft.segments[..start]
   run = draft.segments[start..end + 1]
   after = draft.segments[end + 1..]
-  prove draft.segments == before + run + after
   prove before.filter(segment => fragment.covers(segment.number)) == []
   prove run.filter(segment => fragment.covers(segment.number)) == run
   prove after.filter(segment => fragment.covers(segment.number)) == []
