@@ -161,6 +161,13 @@ test "there's no guess unless every gap had a copy dropped within the wait" {
   expect shown(joiner.expire(250)) == "expired b, lacks [2, 3]"
 }
 
+test "there's no guess from a copy that's stamped a whole wait after the message began" {
+  var joiner = new_joiner()
+  expect joiner.send(0, 1, "50 ") == "" and joiner.send(0, 2, "sent") == "50 sent"
+  expect joiner.send(200, 2, "sent") == "(dropped)" and joiner.send(100, 1, "900 ") == ""
+  expect shown(joiner.expire(200)) == "expired 900 , lacks [2]"
+}
+
 test "a copy of an expired part is dropped" {
   var joiner = new_joiner()
   expect joiner.send(0, 1, "a") == ""
@@ -339,6 +346,15 @@ test "memory stays level under a steady stream, and is all freed once that stops
   for _ in 0..500 { _ = joiner.expire(6000) }
 
   expect joiner.held() == [0, 0, 0, 0, 0]
+}
+
+test "the shortest and the longest waits work" {
+  wait_ms = each(1, Int.max_value())
+  var joiner = Joiner(Settings { wait_ms, remember_ms: wait_ms }, sample_tables())
+  at = each(Int.min_value(), 0, Int.max_value())
+  expect joiner.send(at, 1, "a") == "" and joiner.send(at, 2, "b") == "ab"
+  expect joiner.send(at, 2, "b") == "(dropped)" and joiner.send(at, 1, "c") == ""
+  expect shown(joiner.flush()) == "flushed c, lacks [2], may be cb"
 }
 
 test "a setup that can't work is refused" {

@@ -28,6 +28,14 @@ test "each part is read in its own languages" {
   expect Alphabet(sample_tables()).decode(:seven_bit, bodies) == "ìSıSìŞ"
 }
 
+test "any language's table can hold any character" {
+  language = each(u8(2), 0x10, 0x81, 0xff)
+  character = each('a', '\u{d7ff}', '\u{e000}', '\u{ffff}')
+  table = Table { language, kind: :basic, characters: [u16(Int(character)); 128] }
+  body = Body { languages: Languages { basic: language }, codes: [0, 127] }
+  expect Alphabet(sample_tables() + [table]).decode(:seven_bit, [body]) == "{character}{character}"
+}
+
 test "a character comes out whole wherever the parts are cut" {
   samples = [
     (Coding.seven_bit, hex("1b651b65351b1b1b28"), "€€5 \{"),

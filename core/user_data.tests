@@ -28,6 +28,23 @@ test "every length of text comes back after every length of header" {
   }
 }
 
+test "every length of sixteen-bit text comes back" {
+  for length in 0..=140 {
+    bytes = List.filled_by(length, i => u8((i * 37 + length) % 256))
+    expect read(8, false, sixteen_bit([], bytes)).body.codes == bytes
+  }
+}
+
+test "any place and languages are read as they were written" (place: Place, languages: Languages) {
+  [high, low] = place.reference.be_bytes()
+  reference: List<u8> = if place.is_wide { [8, 4, high, low] } else { [0, 3, low] }
+  shifts = [0x24, 1, languages.extension, 0x25, 1, languages.basic]
+  part = read(0, true, seven_bit(concat([reference, [place.total, place.number], shifts]), "a"))
+  expect part.place
+    == Place { ..place, reference: if place.is_wide { place.reference } else { low } }
+  expect part.body == Body { languages, codes: "a" }
+}
+
 test "seven spare bits aren't taken for a character" {
   expect read(0, false, seven_bit([], "1234567")).body.codes.size == 7
   expect read(0, false, seven_bit([], "1234567\0")).body.codes.size == 8
@@ -49,6 +66,19 @@ test "the coding scheme decides how the text is read" {
   for scheme in hex("00110c405180c8d0f0f3") { expect coding_of(scheme) == :seven_bit }
   for scheme in hex("08194858e0") { expect coding_of(scheme) == :sixteen_bit }
   expect read(each(0x04, 0x15, 0x44, 0x20, 0x38, 0x60, 0x78, 0xf4), false, [0]) fails :not_text
+}
+
+test "all 256 coding schemes are read as TS 23.038 lists them" {
+  // A row for each high digit, and a letter for every four low ones: seven-bit, sixteen-bit or
+  // neither.
+  rows = "7-S7 7-S7 ---- ---- 7-S7 7-S7 ---- ---- 7777 7777 7777 7777 7777 7777 SSSS 7-7-"
+  for scheme in 0..256 {
+    expect coding_of(u8(scheme)) == match rows[scheme / 16 * 5 + scheme % 16 / 4] {
+      '7' => Coding.seven_bit
+      'S' => Coding.sixteen_bit
+      else => none
+    }
+  }
 }
 
 test "a length that doesn't match is refused" {
