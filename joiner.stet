@@ -95,9 +95,15 @@ pub type Joiner {
     @timers.items().has(Timer { began_at: draft.began_at, label })
   }
   claim is_heap(@timers.items(), is_earlier)
+  // So the other claims are about the settings and the tables that the gateway chose.
+  claim every method {
+    @settings == old @settings and identical(@alphabet, old @alphabet)
+  }
 
 // The tables are copied.
 export fn Joiner.new(settings: Settings, tables: [Table]) -> Joiner fails BadSetup {
+  claim if succeeds { result.settings == settings }
+
   if settings.wait_ms <= 0 { fail :wait_not_positive }
   if settings.remember_ms < settings.wait_ms { fail :remember_less_than_wait }
   Joiner { settings, alphabet: Alphabet(tables) catch problem { fail :tables(problem) } }
