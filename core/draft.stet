@@ -175,8 +175,12 @@ proof fn run_is_slice(draft: Draft, start: Int, end: Int, fragment: Fragment) {
   before = draft.segments[..start]
   run = draft.segments[start..end + 1]
   after = draft.segments[end + 1..]
+
+  // The numbers rise, so the filter drops what comes before the run, and keeps all of the run.
   prove before.filter(segment => fragment.covers(segment.number)) == []
   prove run.filter(segment => fragment.covers(segment.number)) == run
+
+  // It drops what comes after, too.
   prove after.filter(segment => fragment.covers(segment.number)) == []
 }
 
