@@ -144,6 +144,21 @@ test "a copy of an old part isn't joined to the next message on its reference" {
   expect joiner.send(5, 2, "Zawadi") == "900 to Zawadi"
 }
 
+test "a message that begins like the last one isn't made whole by the next" {
+  var joiner = new_joiner()
+  expect joiner.send(0, 1, "500 to ") == "" and joiner.send(0, 2, "Ali") == "500 to Ali"
+  expect joiner.send(110, 1, "500 to ") == "(dropped)" and joiner.send(150, 2, "Baraka") == ""
+  expect joiner.send(each(151, 249), 1, "9000 to ") == "doubtful 9000 to Baraka"
+}
+
+test "a conflict that's dropped as a copy doesn't make the waiting message whole" {
+  var joiner = new_joiner()
+  expect joiner.send(0, 1, "500 to ") == "" and joiner.send(0, 2, "Ali") == "500 to Ali"
+  expect joiner.send(10, 1, "9000 to ") == ""
+  expect joiner.send(20, 1, "500 to ") == "(dropped)"
+  expect joiner.send(21, 2, "Baraka") == "doubtful 9000 to Baraka"
+}
+
 test "a message that ends like the last one is incomplete, with a guess" {
   var joiner = new_joiner()
   expect joiner.send(0, 1, "50 ") == "" and joiner.send(1, 2, "sent") == "50 sent"
