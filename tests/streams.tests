@@ -329,3 +329,27 @@ test "a lossy, repeating, shuffled link delivers just what got through" (seed: u
     messages.filter_map(message => if message.content is :whole(text) { copy text } else { none })
   expect whole.sorted() == intact.sorted() and messages.size == intact.size + broken
 }
+
+// A part that's shared with an earlier message is dropped, which leaves a gap that the link didn't.
+test "on a link that loses nothing, a whole message was sent, however alike they are" (seed: u64) {
+  var rng = random.new(seed), real = new_joiner(), sent = List<Text>(), now = 0
+  thread = any_thread(edit rng, "ann")
+  versions = 2 + rng.below(8)
+  for _ in 0..40 {
+    start = now + rng.below(3 * wait)
+    times = List.filled_by(thread.total, _ => start + rng.below(wait)).sorted()
+    var numbers = List.filled_by(thread.total, i => u8(i + 1)), parts = List<Sent>()
+    rng.shuffle(edit numbers)
+    for i, at in times {
+      parts.push(Sent { at, thread, number: numbers[i], version: rng.below(versions) })
+    }
+
+    sent.push(joined(parts))
+    for part in parts {
+      now = part.at
+      for message in push(edit real, part).messages {
+        if message.content is :whole(text) { expect sent.has(text) }
+      }
+    }
+  }
+}
