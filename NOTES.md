@@ -5,7 +5,7 @@
 2. **What should happen to a message that may be a mix of two?** Just after a message has lost a part, nothing shows whether the next part under its reference is that one or belongs to a new message. As this is about money, such a message is returned as *doubtful*, with its text, and not as whole. The gateway decides what to do with it.
 3. **How long can a part be delayed?** The brief doesn't say, so the gateway sets it. It matters: if a sender reuses a reference within that wait, and the new message's parts exactly fill the old one's gaps before any of them conflicts, then sender, reference and arrival time can't reveal the mix. Keep the wait shorter than the time that the busiest sender takes to reuse a reference.
 4. **Is a short message that comes twice a retransmission?** With no reference there's no telling it from a customer who sent the same words twice, so both are returned.
-5. **What if two messages on one reference share a part word for word?** While the first is remembered, the second's part can't be told from a retransmission, and is dropped. The second message then comes out incomplete, with a *guess* at its full text. Should the gateway act on a guess?
+5. **What if two messages on one reference share a part word for word?** While the first is remembered, the second's part can't be told from a retransmission, and is dropped. The second message then comes out incomplete, with a *guess* at its full text, and if all its parts are shared, nothing comes out. Should the gateway act on a guess? A third message could also fill the gap, so a dropped part puts its reference in doubt. The price is that a real retransmission does too, if the reference is reused within one wait of it. Is that the right trade?
 6. **How far can the clock step back?** Memory has to be freed some time, so there has to be a limit. It's taken to be one wait: what has lapsed is kept for that much longer. A time that's further ahead of a later call counts as "far in the future" below. If the gateway's clock can jump by more, stamp the parts by a monotonic one.
 
 ## Rules that must always hold
@@ -20,7 +20,8 @@
 - Parts belong together only if their sender, reference, reference width (8 or 16 bits), total and coding (seven-bit or sixteen-bit) all match. Each part may name its own national tables.
 - The wait runs from the first of a message's parts to be pushed, and later parts don't extend it. A part that arrives just as it ends is too late.
 - A retransmission has the same number, codes and tables as a part that was accepted under that sender and reference less than `remember_ms` ago, or that's still waiting. Copies don't extend that time, and rule 5 holds only within it.
-- A message is doubtful if it began less than one wait after an earlier one on its reference ended as incomplete or doubtful. So after a loss, a busy reference stays doubtful until it's been quiet for one wait. A message that expired or was flushed counts as ending when its wait ran out.
+- A message is doubtful if any of its parts came while its reference was in doubt. That's for one wait after a message ends as incomplete or doubtful, and after a part is dropped, unless it's a copy of one that's still waiting. So after a loss or a late copy, a busy reference stays doubtful until it's been quiet for one wait. The doubt only covers parts that could belong together, and never a message of one part.
+- A message that expired or was flushed counts as ending when its wait ran out.
 - A guess uses the latest copy that was dropped for each gap, and only if that arrived within one wait of the message's start.
 - Arrival times may step back. A call that's stamped up to one wait before the latest so far finds nothing forgotten early. A part that's stamped a whole wait before its message began ends that message as expired, and begins another.
 - A time far in the future expires every waiting message, and may make a few remembered parts be forgotten early. Later calls go by their own times: a doubt that would last more than three waits past a message's end is cut to one.

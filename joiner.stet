@@ -49,7 +49,7 @@ pub data Incomplete {
 // Text is UTF-8, with no zero byte after it.
 pub type Content =
   | whole(Text)
-  // There's a part for every number, but they may come from two messages, since an earlier one with
+  // There's a part for every number, but they may come from two messages, since another one with
   // this reference could still have had parts on their way.
   | doubtful(Text)
   | incomplete(Incomplete)
@@ -313,12 +313,19 @@ fn Joiner.pop_timer(edit self) -> Draft? {
 
 // If times have stepped back, a draft can outlast the memory of its own parts.
 fn Joiner.is_retransmission(self, segment: Segment, now: Int) -> Bool {
-  if @accepted.has(segment, now) { return true }
+  @accepted.has(segment, now) or @is_waiting(segment)
+}
+
+fn Joiner.is_waiting(self, segment: Segment) -> Bool {
   @drafts.get(segment.label) is some(draft) and draft.segments.has(segment)
 }
 
-// It may suit a draft that begins up to one wait later. It isn't swept while such a draft waits.
 fn Joiner.set_aside(edit self, take segment: Segment, now: Int) {
+  // This may belong to a new message that's partly the same as an old one. If so, its other parts
+  // are left with a gap, which a third message could fill.
+  if segment.label.total > 1 and not @is_waiting(segment) { @doubt(segment.label, now) }
+
+  // It may suit a draft that begins up to one wait later. It isn't swept while such a draft waits.
   Segment { label, number, body } = take segment
   @dropped.put((label, number), Retransmission { body, arrived_at: now }, @deadline(now))
 }
@@ -379,6 +386,7 @@ fn Joiner.accept(edit self, take segment: Segment, now: Int) -> List<Message> {
   }
 
   prove not draft.segments.has(segment)
+  if @in_doubt.has(segment.label, now) { draft.doubt() }
   draft.add(segment)
   if draft.is_complete() {
     messages.push(@finish(draft, now))
@@ -391,7 +399,7 @@ fn Joiner.accept(edit self, take segment: Segment, now: Int) -> List<Message> {
 
 fn Joiner.begin(edit self, label: Label, now: Int) -> Draft {
   @timers.push(Timer { began_at: now, label }, is_earlier)
-  Draft(label, now, is_in_doubt: @in_doubt.has(label, now))
+  Draft(label, now)
 }
 
 fn Joiner.finish(edit self, draft: Draft, now: Int) -> Message {

@@ -141,7 +141,14 @@ test "a copy of an old part isn't joined to the next message on its reference" {
   expect joiner.send(0, 1, "50 to ") == "" and joiner.send(1, 2, "Ali") == "50 to Ali"
   expect joiner.send(2, 1, "900 to ") == ""
   expect joiner.send(3, 2, "Ali") == "(dropped)" and joiner.send(4, 1, "50 to ") == "(dropped)"
-  expect joiner.send(5, 2, "Zawadi") == "900 to Zawadi"
+  expect joiner.send(5, 2, "Zawadi") == "doubtful 900 to Zawadi"
+}
+
+test "a reference is trusted again one wait after a copy was dropped" {
+  var joiner = new_joiner()
+  expect joiner.send(0, 1, "a") == "" and joiner.send(0, 2, "b") == "ab"
+  expect joiner.send(50, 2, "b") == "(dropped)"
+  expect joiner.send(150, 1, "c") == "" and joiner.send(150, 2, "d") == "cd"
 }
 
 test "a message that begins like the last one isn't made whole by the next" {

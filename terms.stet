@@ -105,7 +105,8 @@ spec fn segment_of(sender: [u8], parsed: UserData) -> Segment? {
 }
 
 // The part was added to `earlier`, the draft that was waiting under its label, if it fits there.
-// Otherwise it began a new draft, and `earlier` is among the messages, with the reason.
+// Otherwise it began a new draft, and `earlier` is among the messages, with the reason. Either way,
+// a part that comes while its reference is in doubt puts its draft in doubt.
 spec fn Joiner.placed(
   self,
   segment: Segment,
@@ -116,7 +117,8 @@ spec fn Joiner.placed(
   // If it isn't waiting, then it was the last to be returned, and complete.
   found = @drafts.get(segment.label) else @returned.last()
   draft = found else return false
-  is_new = draft.began_at == now and draft.segments == [segment]
+  is_doubted = @in_doubt.has(segment.label, now)
+  is_new = draft.began_at == now and draft.segments == [segment] and draft.is_in_doubt == is_doubted
   if not @drafts.has(segment.label)
       and not (messages.last() is some(last)
         and reports(@alphabet, last, draft)
@@ -129,7 +131,7 @@ spec fn Joiner.placed(
   is_in_time = (before.began_at - now).abs() < @settings.wait_ms
   if is_in_time and not before.has(segment.number) {
     return draft.began_at == before.began_at
-      and draft.is_in_doubt == before.is_in_doubt
+      and draft.is_in_doubt == (before.is_in_doubt or is_doubted)
       and every held: Segment {
         draft.segments.has(held) == (before.segments.has(held) or held == segment)
       }

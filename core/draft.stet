@@ -15,7 +15,7 @@ pub data Fragment { first: u8, last: u8, text: Text }
 pub type Draft {
   pub readonly label: Label,
   pub readonly began_at: Int,
-  pub readonly is_in_doubt: Bool,  // An earlier message's parts may have been mistaken for its own.
+  pub readonly is_in_doubt: Bool,  // Another message's parts may have been mistaken for its own.
   pub readonly segments: List<Segment>,
 }
   // Parts from different senders are never joined.
@@ -25,9 +25,11 @@ pub type Draft {
     @segments[i].number < @segments[j].number
   }
 
-pub fn Draft.new(take label: Label, began_at: Int, is_in_doubt: Bool) -> Draft {
-  Draft { label, began_at, is_in_doubt, segments: [] }
+pub fn Draft.new(take label: Label, began_at: Int) -> Draft {
+  Draft { label, began_at, is_in_doubt: false, segments: [] }
 }
+
+pub fn Draft.doubt(edit self) { @is_in_doubt = true }
 
 pub fn Draft.has(self, number: u8) -> Bool { @segments.any(segment => segment.number == number) }
 

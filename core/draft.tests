@@ -5,7 +5,7 @@ fn draft_of(total: u8, parts: [(u8, Str)]) -> Draft {
   require Set.of(parts.map(part => part.0)).size == parts.size
 
   label = Label { sender: "254700000001", reference: 7, is_wide: false, total, coding: :seven_bit }
-  var draft = Draft(label, 0, is_in_doubt: false)
+  var draft = Draft(label, 0)
   for (number, codes) in parts {
     draft.add(Segment { label, number, body: Body { languages: Languages {}, codes: codes.bytes } })
   }

@@ -163,8 +163,10 @@ fn Model.position(self, sent: Sent) -> Int? {
 // Returns true for a retransmission.
 fn Model.push(edit self, sent: Sent) -> Bool {
   @expire(sent.at)
-  if @accepted.any(part => part.text() == sent.text() and sent.at - part.at < @remember_ms)
-      or @waiting.any(it => it.parts.any(part => part.text() == sent.text())) {
+  is_waiting = @waiting.any(it => it.parts.any(part => part.text() == sent.text()))
+  if is_waiting
+      or @accepted.any(part => part.text() == sent.text() and sent.at - part.at < @remember_ms) {
+    if not is_waiting and sent.thread.total > 1 { @troubles.push((sent.thread, sent.at)) }
     @dropped.push(sent)
     return true
   }
@@ -178,14 +180,15 @@ fn Model.push(edit self, sent: Sent) -> Bool {
     @end(at, "conflict({sent.number})", sent.at)
   }
 
-  if @position(sent) is none {
-    is_in_doubt = @troubles.any(((thread, at)) => thread == sent.thread and sent.at - at < wait)
-    @waiting.push(Waiting { parts: [], is_in_doubt })
-  }
+  if @position(sent) is none { @waiting.push(Waiting { parts: [], is_in_doubt: false }) }
 
   position = @waiting.find_where(it => it.parts.all(part => part.thread == sent.thread))
     else panic("it was just added")
   @waiting[position].parts.push(sent)
+  if @troubles.any(((thread, at)) => thread == sent.thread and sent.at - at < wait) {
+    @waiting[position].is_in_doubt = true
+  }
+
   if @waiting[position].parts.size == sent.thread.total { @end(position, "", sent.at) }
   false
 }
@@ -281,9 +284,10 @@ fn Sent.codes_across_cuts(self) -> List<u8> {
 }
 
 // Each sender has one reference, and reuses it once its last message's parts have all had time to
-// arrive. A retransmission may still land among the next message's parts.
+// arrive. If the link is crowded, a retransmission may still land among the next message's parts.
 test "a lossy, repeating, shuffled link delivers just what got through" (seed: u64) {
   var rng = random.new(seed), link = List<Sent>(), intact = List<Text>(), broken = 0
+  is_crowded = each(true, false)
   for sender in ["ann", "bob", "cy"] {
     var start = rng.below(wait)
     usual = any_thread(edit rng, sender)
@@ -315,6 +319,7 @@ test "a lossy, repeating, shuffled link delivers just what got through" (seed: u
       }
 
       start += if arrived.size == total { wait } else { 3 * wait }
+      if not is_crowded { start += remember + wait }
       link.append(arrived)
     }
   }
@@ -325,9 +330,13 @@ test "a lossy, repeating, shuffled link delivers just what got through" (seed: u
       .sorted_by(sent => sent.at)
       .flat_map(sent => push_codes(edit real, sent, sent.codes_across_cuts()).messages)
     + real.flush()
-  whole =
-    messages.filter_map(message => if message.content is :whole(text) { copy text } else { none })
-  expect whole.sorted() == intact.sorted() and messages.size == intact.size + broken
+  complete = messages.filter_map(message => match message.content {
+    :whole(text) => copy text
+    :doubtful(text) if is_crowded => copy text
+    else => none
+  })
+
+  expect complete.sorted() == intact.sorted() and messages.size == intact.size + broken
 }
 
 // A part that's shared with an earlier message is dropped, which leaves a gap that the link didn't.
