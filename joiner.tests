@@ -256,6 +256,27 @@ test "a message that's stamped earlier doesn't cut the doubt short" {
   expect joiner.send(189, 2, "b2") == "" and joiner.send(189, 1, "c1") == "doubtful c1b2"
 }
 
+test "a message that's completed by a part with an earlier stamp is doubted from its latest" {
+  var joiner = new_joiner()
+  expect joiner.send(0, 1, "a1") == "" and joiner.send(180, 1, "b1") == "expired a1, lacks [2]"
+  expect joiner.send(90, 2, "a2") == "doubtful b1a2"
+  expect joiner.send(279, 2, "b2") == "" and joiner.send(300, 1, "c1") == "doubtful c1b2"
+}
+
+test "a message that's ended by a conflict with an earlier stamp is doubted from its latest" {
+  var joiner = new_joiner()
+  expect joiner.send(100, 1, "a1") == "" and joiner.send(10, 1, "b1") == "conflict(1) a1, lacks [2]"
+  expect joiner.send(10, 2, "b2") == "doubtful b1b2"
+  expect joiner.send(199, 2, "a2") == "" and joiner.send(210, 1, "c1") == "doubtful c1a2"
+}
+
+test "a part that's stamped within the doubt counts, even if its message began after that" {
+  var joiner = new_joiner()
+  expect joiner.send(0, 1, "a1") == "" and joiner.send(1, 1, "b1") == "conflict(1) a1, lacks [2]"
+  expect joiner.send(2, 2, "b2") == "doubtful b1b2"
+  expect joiner.send(120, 1, "c1") == "" and joiner.send(50, 2, "a2") == "doubtful c1a2"
+}
+
 test "a message soon after a flush doesn't cut the doubt short" {
   var joiner = new_joiner()
   expect joiner.send(100, 1, "a1") == "" and joiner.flush().size == 1
