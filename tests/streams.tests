@@ -362,3 +362,45 @@ test "on a link that loses nothing, a whole message was sent, however alike they
     }
   }
 }
+
+// Watches for a whole message that holds a stray part of one that has already come back broken. Any
+// two parts on a thread could be one message's, if they're stamped within a wait of each other.
+type Lookout { pushed: List<Sent> = [], broken: List<Sent> = [] }
+
+fn Lookout.has_stray(edit self, message: Message) -> Bool {
+  text = match message.content {
+    :whole(text) | :doubtful(text) => text
+    :incomplete(it) => it.fragments.map(run => run.text).join("")
+  }
+
+  parts = @pushed.filter(part => text.contains(part.text()))
+  if message.content is not :whole(_) {
+    @broken.append(parts)
+    return false
+  }
+
+  parts.any(part => {
+    @broken.any(other => other.thread == part.thread and (other.at - part.at).abs() < wait)
+  })
+}
+
+test "no whole message holds a stray part of a broken one" (seed: u64) {
+  var rng = random.new(seed), real = new_joiner(), lookout = Lookout {}, clock = 0
+  threads = any_threads(edit rng)
+  pace = 2 + rng.below(wait)
+  for version in 0..80 {
+    clock += rng.below(pace)
+    now = clock - rng.below(wait + 1)
+    messages = match rng.below(40) {
+      0 => real.flush()
+      1..=3 => real.expire(now)
+      else => {
+        sent = Sent { ..any_part(edit rng, threads, now), version }
+        lookout.pushed.push(sent)
+        push(edit real, sent).messages
+      }
+    }
+
+    for message in messages { expect not lookout.has_stray(message) }
+  }
+}
