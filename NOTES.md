@@ -21,7 +21,7 @@
 - The wait runs from the first of a message's parts to be pushed, and later parts don't extend it. A part that arrives just as it ends is too late.
 - A retransmission has the same number, codes and tables as a part that was accepted under that sender and reference less than `remember_ms` ago, or that's still waiting. Copies don't extend that time, and rule 5 holds only within it.
 - A message is doubtful if any of its parts came while its reference was in doubt. That's for one wait after a message ends as incomplete or doubtful, and after a part is dropped, unless it's a copy of one that's still waiting. So after a loss or a late copy, a busy reference stays doubtful until it's been quiet for one wait. The doubt only covers parts that could belong together, and never a message of one part.
-- A message that expired or was flushed counts as ending when its wait ran out.
+- A message that expired or was flushed counts as ending when its wait ran out, and none counts as ending before the latest stamp on its parts.
 - A guess uses the latest copy that was dropped for each gap, and only if that arrived within one wait of the message's start.
 - Arrival times may step back. A call that's stamped up to one wait before the latest so far finds nothing forgotten early. A part that's stamped a whole wait before its message began ends that message as expired, and begins another.
 - A time far in the future expires every waiting message, and may make a few remembered parts be forgotten early. Later calls go by their own times: a doubt that would last more than three waits past a message's end is cut to one.

@@ -387,9 +387,9 @@ fn Joiner.accept(edit self, take segment: Segment, now: Int) -> List<Message> {
 
   prove not draft.segments.has(segment)
   if @in_doubt.has(segment.label, now) { draft.doubt() }
-  draft.add(segment)
+  draft.add(segment, now)
   if draft.is_complete() {
-    messages.push(@finish(draft, now))
+    messages.push(@finish(draft))
   } else {
     @drafts.put(copy draft.label, draft)
   }
@@ -402,7 +402,7 @@ fn Joiner.begin(edit self, label: Label, now: Int) -> Draft {
   Draft(label, now)
 }
 
-fn Joiner.finish(edit self, draft: Draft, now: Int) -> Message {
+fn Joiner.finish(edit self, draft: Draft) -> Message {
   proved require draft.is_complete()
 
   claim reports(@alphabet, result, draft) and @returned == old @returned + [draft]
@@ -412,7 +412,7 @@ fn Joiner.finish(edit self, draft: Draft, now: Int) -> Message {
   if not draft.is_in_doubt { return message_of(draft, :whole(text)) }
 
   // If this is a mix, then the part that it displaced is still to come, and could spoil the next.
-  @doubt(draft.label, now)
+  @doubt(draft.label, draft.latest_at)
   message_of(draft, :doubtful(text))
 }
 
@@ -423,7 +423,7 @@ fn Joiner.give_up(edit self, draft: Draft, cause: Cause, ended_at: Deadline) -> 
   claim has_gaps(result) and ended_by(result, cause)
 
   @returned = proof_only(@returned + [draft])
-  @doubt(draft.label, ended_at)
+  @doubt(draft.label, max(ended_at, draft.latest_at))
   fragments = draft.fragments(@alphabet)
   incomplete = Incomplete { cause, gaps: draft.gaps(), fragments, guess: @guess(draft) }
   message_of(draft, :incomplete(incomplete))
@@ -437,7 +437,7 @@ fn Joiner.guess(self, draft: Draft) -> Text? {
 
     dropped = try @dropped.get((draft.label, number), draft.began_at)
     if not is_within(@settings.wait_ms, draft.began_at, dropped.arrived_at) { return none }
-    filled.add(Segment { label: draft.label, number, body: dropped.body })
+    filled.add(Segment { label: draft.label, number, body: dropped.body }, dropped.arrived_at)
   }
 
   filled.text(@alphabet)

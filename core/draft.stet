@@ -15,6 +15,7 @@ pub data Fragment { first: u8, last: u8, text: Text }
 pub type Draft {
   pub readonly label: Label,
   pub readonly began_at: Int,
+  pub readonly latest_at: Int,     // Time may step back, so this needn't be the last part's stamp.
   pub readonly is_in_doubt: Bool,  // Another message's parts may have been mistaken for its own.
   pub readonly segments: List<Segment>,
 }
@@ -26,14 +27,14 @@ pub type Draft {
   }
 
 pub fn Draft.new(take label: Label, began_at: Int) -> Draft {
-  Draft { label, began_at, is_in_doubt: false, segments: [] }
+  Draft { label, began_at, latest_at: began_at, is_in_doubt: false, segments: [] }
 }
 
 pub fn Draft.doubt(edit self) { @is_in_doubt = true }
 
 pub fn Draft.has(self, number: u8) -> Bool { @segments.any(segment => segment.number == number) }
 
-pub fn Draft.add(edit self, take segment: Segment) {
+pub fn Draft.add(edit self, take segment: Segment, arrived_at: Int) {
   proved require segment.label == @label, not @has(segment.number)
 
   // Nothing is overwritten.
@@ -46,8 +47,10 @@ pub fn Draft.add(edit self, take segment: Segment) {
     @has(number) == ((old self).has(number) or number == segment.number)
   }
 
-  claim identical(self, Draft { ..old self, segments: @segments })
+  claim identical(self, Draft { ..old self, segments: @segments, latest_at: @latest_at })
+  claim @latest_at == max(old @latest_at, arrived_at)
 
+  @latest_at = max(@latest_at, arrived_at)
   at = @segments.find_where(held => held.number > segment.number) else @segments.size
   @segments.insert(at, segment)
 }

@@ -7,7 +7,8 @@ fn draft_of(total: u8, parts: [(u8, Str)]) -> Draft {
   label = Label { sender: "254700000001", reference: 7, is_wide: false, total, coding: :seven_bit }
   var draft = Draft(label, 0)
   for (number, codes) in parts {
-    draft.add(Segment { label, number, body: Body { languages: Languages {}, codes: codes.bytes } })
+    body = Body { languages: Languages {}, codes: codes.bytes }
+    draft.add(Segment { label, number, body }, 0)
   }
 
   draft

@@ -128,7 +128,10 @@ fn Model.end(edit self, position: Int, cause: Str, now: Int) {
   first = parts[0]
   head = "{first.thread.head()} {first.at}"
   gaps = [1, 2, 3].filter(n => n <= first.thread.total and not parts.any(part => part.number == n))
-  if is_in_doubt or not gaps.is_empty() { @troubles.push((first.thread, now)) }
+  if is_in_doubt or not gaps.is_empty() {
+    for at in [now] + parts.map(part => part.at) { @troubles.push((first.thread, at)) }
+  }
+
   if gaps.is_empty() {
     form = if is_in_doubt { "doubtful" } else { "whole" }
     @returned.push((first.at, "{head} {form} {joined(parts)}"))
