@@ -347,6 +347,21 @@ test "one wild time doesn't stop later messages from joining or expiring" {
   expect joiner.send(2, 1, "c") == "" and shown(joiner.expire(102)) == "expired c, lacks [2]"
 }
 
+test "another sender's part from far in the future doesn't make a mix whole" {
+  var joiner = new_joiner()
+  expect joiner.send(0, 1, "50 to ") == ""
+  expect joiner.send(each(300, Int.max_value()), 1, "x", sender: "bob")
+    == "expired 50 to , lacks [2]"
+  expect joiner.send(90, 2, "Ali") == "" and joiner.send(110, 1, "900 to ") == "doubtful 900 to Ali"
+}
+
+test "a time far in the future doesn't let a copy through" {
+  var joiner = new_joiner()
+  expect joiner.send(0, 1, "a", total: 1) == "a"
+  expect joiner.expire(each(400, Int.max_value())).is_empty()
+  expect joiner.send(1, 1, "a", total: 1) == "(dropped)"
+}
+
 test "flush returns what's waiting, oldest first" {
   var joiner = new_joiner()
   expect joiner.send(9, 1, "a") == "" and joiner.send(8, 2, "b", reference: 8) == ""
