@@ -196,39 +196,56 @@ fn Model.push(edit self, sent: Sent) -> Bool {
   false
 }
 
+data Pair { real: Joiner, model: Model }
+
+fn Pair.push(edit self, sent: Sent) {
+  receipt = push(edit @real, sent)
+  expect receipt.is_retransmission == @model.push(sent)
+  @compare(receipt.messages)
+}
+
+fn Pair.expire(edit self, now: Int) {
+  @model.expire(now)
+  @compare(@real.expire(now))
+}
+
+fn Pair.flush(edit self) {
+  @model.expire(Int.max_value(), "flushed")
+  @compare(@real.flush())
+}
+
+// Messages that began together may come in any order.
+fn Pair.compare(edit self, messages: [Message]) {
+  expected = replace(edit @model.returned, [])
+  expect messages.map(described).sorted() == expected.map(it => it.1).sorted()
+  expect messages.map(message => message.began_at_ms) == expected.map(it => it.0)
+  expect @real.waiting() == @model.waiting.size
+}
+
 // The model forgets nothing, so this also shows that no answer depends on what has been swept.
-test "the joiner agrees with a plain model, while time steps back by up to a wait" (seed: u64) {
+test "the joiner agrees with a plain model, while time steps back or briefly leaps" (seed: u64) {
   var rng = random.new(seed), clock = 0
+  may_leap = each(false, true)
   remember_ms = [wait, wait + 1, remember][rng.below(3)]
-  var real = new_joiner(remember_ms), model = Model { remember_ms }
+  var pair = Pair { real: new_joiner(remember_ms), model: Model { remember_ms } }
   threads = any_threads(edit rng)
   pace = 2 + rng.below(4)
   largest_step_back = [0, 1, wait, wait][rng.below(4)]
   for _ in 0..120 {
     clock += rng.below(if rng.below(20) == 0 { 4 * wait } else { pace })
     now = clock - if rng.below(2) == 0 { rng.below(largest_step_back + 1) } else { 0 }
-    messages = match rng.below(40) {
-      0 => {
-        model.expire(Int.max_value(), "flushed")
-        real.flush()
-      }
-      1..=5 => {
-        model.expire(now)
-        real.expire(now)
-      }
-      else => {
-        sent = any_part(edit rng, threads, now)
-        receipt = push(edit real, sent)
-        expect receipt.is_retransmission == model.push(sent)
-        receipt.messages
-      }
-    }
+    match rng.below(40) {
+      0 => pair.flush()
+      1..=5 => pair.expire(now)
+      6..=8 if may_leap => {
+        ahead = clock + wait + 1 + rng.below(1 << rng.below(40))
+        for _ in 0..1 + rng.below(4) { pair.expire(ahead + rng.below(wait)) }
 
-    // Messages that began together may come in any order.
-    expected = replace(edit model.returned, [])
-    expect messages.map(described).sorted() == expected.map(it => it.1).sorted()
-    expect messages.map(message => message.began_at_ms) == expected.map(it => it.0)
-    expect real.waiting() == model.waiting.size
+        clock += 1
+        pair.expire(clock)
+      }
+      else => pair.push(any_part(edit rng, threads, now))
+    }
   }
 }
 
