@@ -9,7 +9,7 @@ part terms, laws
 import ./core/alphabet { Alphabet, BadTables, Table }
 import ./core/draft { Draft, Fragment, Label, Segment }
 import ./core/recent { Recent }
-import ./core/times { Deadline, end_of_time, is_within }
+import ./core/times { Deadline, SteadyClock, end_of_time, is_within }
 import ./core/user_data { Body, Place, Refusal, UserData }
 
 pub data Settings {
@@ -77,6 +77,7 @@ fn is_earlier(a: Timer, b: Timer) -> Bool { a.began_at < b.began_at }
 pub type Joiner {
   settings: Settings,
   alphabet: Alphabet,
+  clock: SteadyClock,  // This only decides when memory is freed.
   drafts: Map<Label, Draft> = Map(),
   timers: Heap<Timer> = Heap(),
   accepted: Recent<Segment, ()> = Recent.new(),
@@ -106,7 +107,8 @@ export fn Joiner.new(settings: Settings, tables: [Table]) -> Joiner fails BadSet
 
   if settings.wait_ms <= 0 { fail :wait_not_positive }
   if settings.remember_ms < settings.wait_ms { fail :remember_less_than_wait }
-  Joiner { settings, alphabet: Alphabet(tables) catch problem { fail :tables(problem) } }
+  alphabet = Alphabet(tables) catch problem { fail :tables(problem) }
+  Joiner { settings, alphabet, clock: SteadyClock(settings.wait_ms) }
 }
 
 // Takes one part, after expiring what was due when it arrived. A part that's refused changes
@@ -230,7 +232,7 @@ export fn Joiner.expire(edit self, now_ms: Int) -> List<Message> {
   messages = @give_up_until(now_ms, :expired)
 
   // The next call may be stamped up to a wait before this one, and has to find all that it needs.
-  earliest = i128(now_ms) - @settings.wait_ms
+  earliest = i128(@clock.follow(now_ms)) - @settings.wait_ms
   @accepted.sweep(earliest)
   @in_doubt.sweep(earliest)
   @dropped.sweep(earliest)

@@ -392,16 +392,18 @@ fn Joiner.held(self) -> List<Int> {
 }
 
 test "memory stays level under a steady stream, and is all freed once that stops" {
+  bad_time = each(none, some(0), some(Int.min_value()))
   var joiner = new_joiner()
   for now in 0..5000 {
     // Each sender leaves a waiting message, a remembered part and a dropped copy, and then a doubt.
     for _ in 0..2 { _ = joiner.send(now, 1, "a", sender: "{now}") }
+    if now % 10 == 0 { _ = joiner.expire(bad_time else now) }
 
     expect joiner.held().all(count => count <= 2 * (settings.remember_ms + settings.wait_ms))
   }
 
   expect joiner.held().all(count => count >= settings.wait_ms)
-  for _ in 0..500 { _ = joiner.expire(6000) }
+  for now in 6000..6500 { _ = joiner.expire(now) }
 
   expect joiner.held() == [0, 0, 0, 0, 0]
 }

@@ -31,7 +31,7 @@ pub fn Recent.until(self, key: read K) -> i128? { @entries.get(key)?.until }
 const sweep_size = 4
 
 // Frees any of the next few entries that have lapsed. Doing a little each time means that no call
-// pauses, and that one call with a wild time can't wipe out everything.
+// pauses.
 pub fn Recent.sweep<K: Key + Owned + Copy, V: Owned>(edit self, now: i128) {
   claim every key: K {
     @until(key) == (old self).until(key)

@@ -12,3 +12,34 @@ pub fn is_within(span: Int, a: Int, b: Int) -> Bool { (i128(a) - i128(b)).abs() 
 expect is_within(10, 0, 9) and is_within(10, 9, 0)
 expect not is_within(10, 0, 10) and not is_within(10, 10, 0)
 expect not is_within(Int.max_value(), Int.min_value(), Int.max_value())
+
+// Follows the gateway's clock, but doesn't take a leap of more than `span` at its word until the
+// clock has run on from there for as long again. So it's unmoved by a few bad stamps.
+pub type SteadyClock { span: Int, believed: Int, leap: Leap? }
+
+// The earliest and the last of the times that are too far ahead to be believed yet.
+data Leap { earliest: Int, last: Int }
+
+pub fn SteadyClock.new(span: Int) -> SteadyClock {
+  SteadyClock { span, believed: Int.min_value(), leap: none }
+}
+
+// Takes a call's time, and returns as much of it as can be believed.
+pub fn SteadyClock.follow(edit self, now: Int) -> Int {
+  claim result <= now
+
+  // That bears out the leap, but not `now`, which may be a leap of its own.
+  if @leap is some(leap) and i128(now) - leap.earliest >= @span {
+    @believed = leap.last
+    @leap = none
+  }
+
+  if i128(now) - @believed > @span {
+    @leap = Leap { earliest: min(now, @leap?.earliest else now), last: now }
+  } else if now > @believed {
+    @believed = now
+    @leap = none
+  }
+
+  min(now, @believed)
+}
