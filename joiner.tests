@@ -362,6 +362,28 @@ test "a time far in the future doesn't let a copy through" {
   expect joiner.send(1, 1, "a", total: 1) == "(dropped)"
 }
 
+test "a part from far in the past doesn't cut the doubt short" {
+  var joiner = new_joiner()
+  expect joiner.send(9000, 1, "a1") == "" and joiner.send(0, 1, "x1") == "expired a1, lacks [2]"
+  expect joiner.send(9090, 2, "a2") == "expired x1, lacks [2]"
+  expect joiner.send(9110, 1, "b1") == "doubtful b1a2"
+}
+
+test "a copy from far in the past doesn't cut the doubt short" {
+  var joiner = new_joiner()
+  expect joiner.send(9000, 1, "a1") == "" and joiner.expire(9100).size == 1
+  expect joiner.send(0, 1, "a1") == "(dropped)"
+  expect joiner.send(9110, 2, "a2") == "" and joiner.send(9120, 1, "b1") == "doubtful b1a2"
+}
+
+test "cutting a doubt from far in the future leaves enough for the one that it replaced" {
+  var joiner = new_joiner()
+  expect joiner.send(100, 1, "a1") == "" and joiner.send(9000, 1, "x1") == "expired a1, lacks [2]"
+  expect joiner.send(0, 1, "b1") == "expired x1, lacks [2]"
+  expect joiner.send(0, 2, "b2") == "doubtful b1b2"
+  expect joiner.send(199, 2, "a2") == "" and joiner.send(199, 1, "c1") == "doubtful c1a2"
+}
+
 test "flush returns what's waiting, oldest first" {
   var joiner = new_joiner()
   expect joiner.send(9, 1, "a") == "" and joiner.send(8, 2, "b", reference: 8) == ""
