@@ -405,6 +405,7 @@ fn Lookout.has_stray(edit self, message: Message) -> Bool {
 }
 
 test "no whole message holds a stray part of a broken one" (seed: u64) {
+  bad_stamps = each(0, 4)  // How many calls in 40 are a part whose time is far out, either way.
   var rng = random.new(seed), real = new_joiner(), lookout = Lookout {}, clock = 0
   threads = any_threads(edit rng)
   pace = 2 + rng.below(wait)
@@ -414,6 +415,12 @@ test "no whole message holds a stray part of a broken one" (seed: u64) {
     messages = match rng.below(40) {
       0 => real.flush()
       1..=3 => real.expire(now)
+      roll if roll >= 40 - bad_stamps => {
+        at = clock + [-1000, 1000][rng.below(2)] * (version + 1)
+        clock += 1
+        push(edit real, Sent { ..any_part(edit rng, threads, at), version }).messages
+          + real.expire(clock)
+      }
       else => {
         sent = Sent { ..any_part(edit rng, threads, now), version }
         lookout.pushed.push(sent)
