@@ -25,7 +25,7 @@
 - A guess uses the latest copy that was dropped for each gap, and only if that arrived within one wait of the message's start.
 - Arrival times may step back. A call that's stamped up to one wait before the latest so far finds nothing forgotten early. A part that's stamped a whole wait before its message began ends that message as expired, and begins another.
 - A time far in the future expires every waiting message. It makes nothing be forgotten, unless another comes that's a whole wait later still, before the true clock has moved on.
-- Later calls go by their own times: a doubt that would last more than three waits past a message's end is cut to one.
+- A part that's stamped far in the future waits until then, unless a flush or another part of its reference ends it, and its copies are dropped until then too. A doubt that would last more than three waits past a doubtful message is cut to two.
 - A part is refused if its length is wrong, its header is damaged, its number is impossible, its sender is empty, it's binary or compressed, or it names a table that wasn't supplied. A refused part leaves a gap.
 - Header elements other than references and language shifts are ignored, and if one is repeated, the last counts. Reserved coding schemes are read as seven-bit text.
 - An escape followed by a septet with no extension character gives the basic character, and two escapes give a space.

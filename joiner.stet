@@ -415,6 +415,9 @@ fn Joiner.finish(edit self, draft: Draft) -> Message {
 
   // If this is a mix, then the part that it displaced is still to come, and could spoil the next.
   @doubt(draft.label, draft.latest_at)
+
+  // Several parts agree on this time, where a single stamp could be far in the past by mistake.
+  @cut_endless_doubt(draft.label, draft.latest_at)
   message_of(draft, :doubtful(text))
 }
 
@@ -445,15 +448,20 @@ fn Joiner.guess(self, draft: Draft) -> Text? {
   filled.text(@alphabet)
 }
 
-// Allows one more wait for the stray parts of a message that didn't come out whole.
-fn Joiner.doubt(edit self, label: Label, ended_at: Deadline) {
-  wait = i128(@settings.wait_ms)
-  until = ended_at + wait
+// Allows one more wait for stray parts, unless a longer doubt stands.
+fn Joiner.doubt(edit self, label: Label, from: Deadline) {
+  until = i128(from) + @settings.wait_ms
+  @in_doubt.put(label, (), max(until, @in_doubt.until(label) else until))
+}
 
-  // A longer doubt stands. A flush can make one last two waits, and time can then step back by one.
-  // Any that's longer still came from a time far in the future, and would never lapse.
-  if @in_doubt.until(label) is some(held) and until < held <= ended_at + 3 * wait { return }
-  @in_doubt.put(label, (), until)
+// A flush can make a doubt last two waits, and time can then step back by one. Any that's longer
+// still came from a time far in the future, and would never lapse. It may have taken the place of a
+// true one, so enough is left for the strays of a part that's stamped up to a wait after `now`.
+fn Joiner.cut_endless_doubt(edit self, label: Label, now: Int) {
+  wait = i128(@settings.wait_ms)
+  if @in_doubt.until(label) is some(until) and until > now + 3 * wait {
+    @in_doubt.put(label, (), now + 2 * wait)
+  }
 }
 
 fn message_of(draft: Draft, take content: Content) -> Message {

@@ -133,7 +133,7 @@ test "a message that's sent again is dropped until it's forgotten" {
   expect joiner.send(0, 1, "a") == "" and joiner.send(0, 2, "b") == "ab"
   expect joiner.send(299, 1, "a") == "(dropped)" and joiner.send(299, 2, "b") == "(dropped)"
   expect joiner.send(-5000, 1, "a") == "(dropped)" and joiner.waiting() == 0
-  expect joiner.send(300, 1, "a") == "" and joiner.send(300, 2, "b") == "ab"
+  expect joiner.send(300, 1, "a") == "" and joiner.send(300, 2, "b") == "doubtful ab"
 }
 
 test "a copy of an old part isn't joined to the next message on its reference" {
@@ -296,7 +296,7 @@ test "a time far in the future doesn't put a reference in doubt for good" {
   var joiner = new_joiner()
   expect joiner.send(each(101, Int.max_value()), 1, "a1") == "" and joiner.flush().size == 1
   expect joiner.send(0, 1, "b1") == "" and joiner.send(0, 2, "b2") == "doubtful b1b2"
-  expect joiner.send(100, 1, "c1") == "" and joiner.send(100, 2, "c2") == "c1c2"
+  expect joiner.send(200, 1, "c1") == "" and joiner.send(200, 2, "c2") == "c1c2"
 }
 
 test "the wait runs from the first part to arrive" {
