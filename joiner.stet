@@ -328,7 +328,7 @@ fn Joiner.set_aside(edit self, take segment: Segment, now: Int) {
   if segment.label.total > 1 and not @is_waiting(segment) { @doubt(segment.label, now) }
 
   // It may suit a draft that begins up to one wait later. It isn't swept while such a draft waits.
-  Segment { label, number, body } = take segment
+  Segment { label, sent_at: _, number, body } = take segment
   @dropped.put((label, number), Retransmission { body, arrived_at: now }, @deadline(now))
 }
 

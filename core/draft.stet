@@ -1,33 +1,75 @@
 // A long message whose parts are still arriving.
 
 import ./alphabet { Alphabet }
+import ./times { Span }
 import ./user_data { Body, Coding }
 
 // What all the parts of one message have in common.
 pub data Label { sender: List<u8>, reference: u16, is_wide: Bool, total: u8, coding: Coding }
 
 // One part of a long message. A retransmission equals the original.
-pub data Segment { label: Label, number: u8, body: Body } where 1 <= number <= label.total
+pub data Segment { label: Label, sent_at: Int? = none, number: u8, body: Body }
+  where 1 <= number <= label.total
+
+// Many messages with sent times may wait under one label, so each has a serial number, which rises
+// in the order that they began. Only one without sent times may, and it has none.
+pub data DraftId { label: Label, serial: Int? }
 
 // The text of the consecutive parts from `first` to `last`.
 pub data Fragment { first: u8, last: u8, text: Text }
 
 pub type Draft {
   pub readonly label: Label,
+  pub readonly serial: Int?,
   pub readonly began_at: Int,
   pub readonly latest_at: Int,     // Time may step back, so this needn't be the last part's stamp.
   pub readonly is_in_doubt: Bool,  // Another message's parts may have been mistaken for its own.
+  pub readonly sent: Span?,        // From the first of its parts to be sent to the last.
   pub readonly segments: List<Segment>,
 }
   // Parts from different senders are never joined.
   claim every segment in @segments { segment.label == @label }
+  // Nor are parts with a sent time and parts without.
+  claim every segment in @segments { (segment.sent_at is none) == (@serial is none) }
+  claim every segment in @segments {
+    if segment.sent_at is some(at) { @sent is some(span) and span.earliest <= at <= span.latest }
+  }
+  claim if @sent is some(span) {
+    (any segment in @segments { segment.sent_at == span.earliest })
+      and any segment in @segments { segment.sent_at == span.latest }
+  }
   // There's at most one version of each part, and they're in order.
   claim every i in 0..@segments.size, j in i + 1..@segments.size {
     @segments[i].number < @segments[j].number
   }
 
-pub fn Draft.new(take label: Label, began_at: Int) -> Draft {
-  Draft { label, began_at, latest_at: began_at, is_in_doubt: false, segments: [] }
+pub fn Draft.new(take label: Label, began_at: Int, serial: Int? = none) -> Draft {
+  Draft {
+    label,
+    serial,
+    began_at,
+    latest_at: began_at,
+    is_in_doubt: false,
+    sent: none,
+    segments: [],
+  }
+}
+
+pub fn Draft.id(self) -> DraftId { DraftId { label: @label, serial: @serial } }
+
+// The part belongs with this message, and was sent within the spread of every part in it.
+pub spec fn Draft.fits(self, segment: Segment, spread: Int) -> Bool {
+  segment.label == @label
+    and (segment.sent_at is none) == (@serial is none)
+    and every held in @segments { are_sent_within(spread, held, segment) }
+}
+
+pub spec fn are_sent_within(spread: Int, a: Segment, b: Segment) -> Bool {
+  if a.sent_at is some(one) and b.sent_at is some(other) {
+    (one - other).abs() <= spread
+  } else {
+    true
+  }
 }
 
 pub fn Draft.doubt(edit self) { @is_in_doubt = true }
@@ -36,6 +78,7 @@ pub fn Draft.has(self, number: u8) -> Bool { @segments.any(segment => segment.nu
 
 pub fn Draft.add(edit self, take segment: Segment, arrived_at: Int) {
   proved require segment.label == @label, not @has(segment.number)
+  proved require (segment.sent_at is none) == (@serial is none)
 
   // Nothing is overwritten.
   claim @segments.size == old @segments.size + 1 and @segments.has(segment)
@@ -47,10 +90,23 @@ pub fn Draft.add(edit self, take segment: Segment, arrived_at: Int) {
     @has(number) == ((old self).has(number) or number == segment.number)
   }
 
-  claim identical(self, Draft { ..old self, segments: @segments, latest_at: @latest_at })
+  claim identical(self, Draft {
+    ..old self,
+    segments: @segments,
+    latest_at: @latest_at,
+    sent: @sent,
+  })
+
   claim @latest_at == max(old @latest_at, arrived_at)
 
   @latest_at = max(@latest_at, arrived_at)
+  if segment.sent_at is some(time) {
+    @sent = Span {
+      earliest: min(time, @sent?.earliest else time),
+      latest: max(time, @sent?.latest else time),
+    }
+  }
+
   at = @segments.find_where(held => held.number > segment.number) else @segments.size
   @segments.insert(at, segment)
 }

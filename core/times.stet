@@ -1,4 +1,5 @@
-// Compares the gateway's times. Its clock may step either way, so any two Ints can be compared.
+// Compares the gateway's times, or the carrier's. A clock may step either way, so any two Ints can
+// be compared.
 
 // A time, or a time with a wait added to it.
 pub type Deadline = i128 where -(1 << 64) <= it <= 1 << 64
@@ -12,6 +13,15 @@ pub fn is_within(span: Int, a: Int, b: Int) -> Bool { (i128(a) - i128(b)).abs() 
 expect is_within(10, 0, 9) and is_within(10, 9, 0)
 expect not is_within(10, 0, 10) and not is_within(10, 10, 0)
 expect not is_within(Int.max_value(), Int.min_value(), Int.max_value())
+
+// The times from `earliest` to `latest`, including both.
+pub data Span { earliest: Int, latest: Int }
+
+// Returns the times that are at most `margin` from one of these. No time lies beyond an Int's
+// range, so stopping at its ends leaves none out.
+pub fn Span.widened(self, margin: Int) -> Span {
+  Span { earliest: @earliest.saturating_sub(margin), latest: @latest.saturating_add(margin) }
+}
 
 // Follows the gateway's clock, but doesn't take a leap of more than `span` at its word until the
 // clock has run on from there for as long again. So it's unmoved by a few bad stamps.
