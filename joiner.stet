@@ -7,7 +7,8 @@ must only panic explicitly
 part terms, laws
 
 import ./core/alphabet { Alphabet, BadTables, Table }
-import ./core/draft { Draft, Fragment, Label, Segment }
+import ./core/draft { Draft, DraftId, Fragment, Label, Segment, are_sent_within }
+import ./core/drafts { Drafts }
 import ./core/recent { Recent }
 import ./core/times { Deadline, SteadyClock, end_of_time, is_within }
 import ./core/user_data { Body, Place, Refusal, UserData }
@@ -18,9 +19,15 @@ pub data Settings {
   // How long after a part arrives a copy of it counts as a retransmission. It can't be less than
   // the wait.
   remember_ms: Int,
+  // How far apart the sent times of one message's parts may be. It can't be negative.
+  spread_ms: Int = 0,
 }
 
-pub type BadSetup = wait_not_positive | remember_less_than_wait | tables(BadTables)
+pub type BadSetup =
+  | wait_not_positive
+  | remember_less_than_wait
+  | tables(BadTables)
+  | negative_spread
 
 // A part as the carrier delivered it. The library copies what it keeps.
 pub data Part {
@@ -29,6 +36,9 @@ pub data Part {
   coding_scheme: u8,   // TP-DCS.
   has_header: Bool,    // TP-UDHI.
   user_data: [u8],     // The length byte TP-UDL, and then TP-UD.
+  // When the carrier says that it was sent, which a retransmission has to repeat. This is by the
+  // carrier's clock, and is never compared with an arrival time.
+  sent_at_ms: Int? = none,
 }
 
 // Why a message stopped waiting for its parts.
@@ -43,6 +53,7 @@ pub data Incomplete {
   fragments: List<Fragment>,  // The text that did arrive, in order.
   // A part that's the same as one of an earlier message is dropped as a retransmission, although
   // two messages can begin or end alike. If such parts would fill every gap, this is the result.
+  // Never act on it as if it were whole. A message with sent times has none.
   guess: Text?,
 }
 
@@ -60,6 +71,7 @@ pub data Message {
   total: u8,         // How many parts it was sent in.
   began_at_ms: Int,  // When the first of them to be pushed arrived.
   content: Content,
+  sent_at_ms: Int?,  // The earliest sent time of its parts, if they had them.
 }
 
 pub data Receipt {
@@ -68,7 +80,7 @@ pub data Receipt {
 }
 
 // A timer isn't removed when its draft ends early, and is ignored when it comes up.
-data Timer { began_at: Int, label: Label }
+data Timer { began_at: Int, id: DraftId }
 
 data Retransmission { body: Body, arrived_at: Int }
 
@@ -78,22 +90,29 @@ pub type Joiner {
   settings: Settings,
   alphabet: Alphabet,
   clock: SteadyClock,  // This only decides when memory is freed.
-  drafts: Map<Label, Draft> = Map(),
+  drafts: Drafts = Drafts.new(),
+  next_serial: Int = 0,
   timers: Heap<Timer> = Heap(),
   accepted: Recent<Segment, ()> = Recent.new(),
+  // These two are only for parts without sent times.
   in_doubt: Recent<Label, ()> = Recent.new(),
   dropped: Recent<(Label, u8), Retransmission> = Recent.new(),  // The latest for each number.
   // The draft behind each numbered message that has ever been returned. Only proofs see this.
   returned: ProofOnly<List<Draft>> = proof_only([]),
 }
-  claim 0 < @settings.wait_ms <= @settings.remember_ms
-  // A draft is only ever found under its own sender and reference.
-  claim every label, draft in @drafts { draft.label == label }
+  claim 0 < @settings.wait_ms <= @settings.remember_ms and @settings.spread_ms >= 0
+  // Each new draft's serial number is above those of all that are waiting.
+  claim every id, _ in @drafts.by_id {
+    if id.serial is some(serial) { serial < @next_serial }
+  }
+  // No message holds two parts that were sent more than the spread apart.
+  claim every _, draft in @drafts.by_id { is_sent_within(@settings.spread_ms, draft) }
+  claim every draft in @returned { is_sent_within(@settings.spread_ms, draft) }
   // A message doesn't wait once it has all its parts.
-  claim every _, draft in @drafts { 0 < draft.segments.size < draft.label.total }
+  claim every _, draft in @drafts.by_id { 0 < draft.segments.size < draft.label.total }
   // Nor does it wait for ever.
-  claim every label, draft in @drafts {
-    @timers.items().has(Timer { began_at: draft.began_at, label })
+  claim every id, draft in @drafts.by_id {
+    @timers.items().has(Timer { began_at: draft.began_at, id })
   }
   claim is_heap(@timers.items(), is_earlier)
   // So the other claims are about the settings and the tables that the gateway chose.
@@ -107,6 +126,7 @@ export fn Joiner.new(settings: Settings, tables: [Table]) -> Joiner fails BadSet
 
   if settings.wait_ms <= 0 { fail :wait_not_positive }
   if settings.remember_ms < settings.wait_ms { fail :remember_less_than_wait }
+  if settings.spread_ms < 0 { fail :negative_spread }
   alphabet = Alphabet(tables) catch problem { fail :tables(problem) }
   Joiner { settings, alphabet, clock: SteadyClock(settings.wait_ms) }
 }
@@ -122,33 +142,33 @@ export fn Joiner.push(edit self, part: Part) -> Receipt fails Refusal {
     == (parsed succeeds and part.sender.size > 0 and @alphabet.knows(parsed.body.languages))
   claim if fails { identical(self, old self) }
 
-  // A part never adds to or ends another sender's message, unless that was due to expire.
-  claim every label, draft in old @drafts {
-    label.sender == part.sender
+  // A part never adds to or ends another sender's message, unless that was due to expire. The same
+  // goes for a message with sent times if the part has none, and the other way round.
+  claim every id, draft in old @drafts.by_id {
+    (id.label.sender == part.sender and (id.serial is none) == (part.sent_at_ms is none))
       or @deadline(draft.began_at) <= part.arrived_at_ms
-      or @drafts.get(label) == draft
+      or @drafts.by_id.get(id) == draft
   }
 
   claim if succeeds {
     every message in result.messages { has_gaps(message) or message.sender == part.sender }
   }
 
-  // A part that isn't dropped joins its own message or begins one, and so is in one more message
-  // than it was. Each message that stops waiting is in the receipt.
-  claim if succeeds
-      and segment_of(part.sender, parsed) is some(segment)
-      and not result.is_retransmission {
-    @placed(segment, arrival, (old self).waiting_at(segment.label, arrival), result.messages)
-      and @accounts_for(old self, result.messages)
+  // A part that isn't dropped joins the first message that it fits or begins one, and so is in one
+  // more message than it was. Each message that stops waiting is in the receipt.
+  claim if succeeds and segment_of(part, parsed) is some(segment) and not result.is_retransmission {
+    @accounts_for(old self, result.messages)
       and @gained(old self, segment)
-      and every label: Label {
-        label == segment.label or @drafts.get(label) == (old self).waiting_at(label, arrival)
+      and every earlier: Draft? {
+        if (old self).is_first_fit(earlier, segment, arrival) {
+          @placed(old self, segment, arrival, earlier, result.messages)
+        }
       }
   }
 
   // Each message that was due is returned as expired.
   claim if succeeds {
-    every _, draft in old @drafts {
+    every _, draft in old @drafts.by_id {
       if @is_due(draft, arrival) {
         any message in result.messages {
           reports(@alphabet, message, draft) and ended_by(message, :expired)
@@ -159,7 +179,7 @@ export fn Joiner.push(edit self, part: Part) -> Receipt fails Refusal {
 
   // A part is dropped just if the same one is remembered or still waiting. Otherwise it's
   // remembered from now on. Nothing else is, and nothing is forgotten early.
-  claim if succeeds and segment_of(part.sender, parsed) is some(segment) {
+  claim if succeeds and segment_of(part, parsed) is some(segment) {
     result.is_retransmission == (old self).has_seen(segment, arrival)
       and (result.is_retransmission or @accepted.until(segment) == arrival + @settings.remember_ms)
   }
@@ -167,7 +187,7 @@ export fn Joiner.push(edit self, part: Part) -> Receipt fails Refusal {
   claim if succeeds {
     every held: Segment {
       @keeps_memory(old self, held, arrival)
-        or (held == segment_of(part.sender, parsed) and not result.is_retransmission)
+        or (held == segment_of(part, parsed) and not result.is_retransmission)
     }
   }
 
@@ -199,6 +219,7 @@ export fn Joiner.push(edit self, part: Part) -> Receipt fails Refusal {
       total: 1,
       began_at_ms: now,
       content,
+      sent_at_ms: part.sent_at_ms,
     })
 
     return Receipt { is_retransmission: false, messages }
@@ -212,8 +233,8 @@ export fn Joiner.push(edit self, part: Part) -> Receipt fails Refusal {
     coding,
   }
 
-  segment = Segment { label, number: at.number, body }
-  prove segment_of(part.sender, parsed) == segment
+  segment = Segment { label, sent_at: part.sent_at_ms, number: at.number, body }
+  prove segment_of(part, parsed) == segment
   is_retransmission = @is_retransmission(segment, now)
   if is_retransmission { @set_aside(segment, now) } else { messages.append(@accept(segment, now)) }
   Receipt { is_retransmission, messages }
@@ -253,7 +274,7 @@ export fn Joiner.flush(edit self) -> List<Message> {
 }
 
 // Returns how many messages are waiting for parts.
-export fn Joiner.waiting(self) -> Int { @drafts.size }
+export fn Joiner.waiting(self) -> Int { @drafts.by_id.size }
 
 fn Joiner.deadline(self, from: Int) -> Deadline { i128(from) + @settings.wait_ms }
 
@@ -265,17 +286,17 @@ fn Joiner.give_up_until(edit self, now: Deadline, cause: Cause) -> List<Message>
   while @timers.peek() is some(next) and @deadline(next.began_at) <= now {
     invariant @accounts_for(start, messages)
     invariant every segment: Segment { @copies_of(segment) == start.copies_of(segment) }
-    invariant every label: Label {
-      @drafts.get(label) == start.drafts.get(label)
-        or (not @drafts.has(label) and start.waiting_at(label, now) is none)
+    invariant every id: DraftId {
+      @drafts.by_id.get(id) == start.drafts.by_id.get(id)
+        or (not @drafts.by_id.has(id) and start.waiting_at(id, now) is none)
     }
 
-    invariant every label, draft in start.drafts {
-      @drafts.has(label) or @returned[start.returned.size..].has(draft)
+    invariant every id, draft in start.drafts.by_id {
+      @drafts.by_id.has(id) or @returned[start.returned.size..].has(draft)
     }
 
     invariant every i in start.returned.size..@returned.size {
-      start.is_due(@returned[i], now) and start.drafts.get(@returned[i].label) == @returned[i]
+      start.is_due(@returned[i], now) and start.drafts.by_id.get(@returned[i].id()) == @returned[i]
     }
 
     invariant every message in messages { ended_by(message, cause) }
@@ -299,18 +320,18 @@ fn Joiner.pop_timer(edit self) -> Draft? {
   claim @timers.size == max(old @timers.size - 1, 0)
   claim every timer in @timers.items() { (old @timers).items().has(timer) }
   claim if result is some(draft) {
-    (old @drafts).get(draft.label) == draft
+    (old @drafts).by_id.get(draft.id()) == draft
       and (old @timers).peek()?.began_at == draft.began_at
       and every timer in @timers.items() { draft.began_at <= timer.began_at }
   }
 
-  claim every label: Label {
-    @drafts.get(label) == if result?.label == label { none } else { (old @drafts).get(label) }
+  claim every id: DraftId {
+    @drafts.by_id.get(id) == if result?.id() == id { none } else { (old @drafts).by_id.get(id) }
   }
 
   timer = try @timers.pop(is_earlier)
-  if @drafts.get(timer.label)?.began_at != timer.began_at { return none }
-  @drafts.swap_remove(timer.label)
+  if @drafts.by_id.get(timer.id)?.began_at != timer.began_at { return none }
+  @drafts.remove(timer.id)
 }
 
 // If times have stepped back, a draft can outlast the memory of its own parts.
@@ -318,11 +339,12 @@ fn Joiner.is_retransmission(self, segment: Segment, now: Int) -> Bool {
   @accepted.has(segment, now) or @is_waiting(segment)
 }
 
-fn Joiner.is_waiting(self, segment: Segment) -> Bool {
-  @drafts.get(segment.label) is some(draft) and draft.segments.has(segment)
-}
+fn Joiner.is_waiting(self, segment: Segment) -> Bool { @drafts.hold(segment, @settings.spread_ms) }
 
 fn Joiner.set_aside(edit self, take segment: Segment, now: Int) {
+  // A sent time shows that it really is a copy.
+  if segment.sent_at is not none { return }
+
   // This may belong to a new message that's partly the same as an old one. If so, its other parts
   // are left with a gap, which a third message could fill.
   if segment.label.total > 1 and not @is_waiting(segment) { @doubt(segment.label, now) }
@@ -339,69 +361,73 @@ fn reason_to_end(draft: Draft, number: u8, now: Int, wait: Int) -> Cause? {
 }
 
 fn Joiner.accept(edit self, take segment: Segment, now: Int) -> List<Message> {
-  spec earlier_draft = old @drafts.get(segment.label)
-  claim every label: Label {
-    label == segment.label or @drafts.get(label) == (old @drafts).get(label)
-  }
+  proved require every _, draft in @drafts.by_id { not @is_due(draft, now) }
 
   claim every message in result { message.sender == segment.label.sender }
-  claim @accounts_for(old self, result) and @placed(old segment, now, earlier_draft, result)
-  claim @gained(old self, old segment)
+  claim @accounts_for(old self, result) and @gained(old self, old segment)
+  claim every earlier: Draft? {
+    if (old self).is_first_fit(earlier, old segment, now) {
+      @placed(old self, old segment, now, earlier, result)
+    }
+  }
+
   claim @accepted.until(old segment) == now + @settings.remember_ms
   claim every other: Segment {
     other == old segment or @accepted.until(other) == (old @accepted).until(other)
   }
 
   // A message is only complete if each of its other parts was waiting.
-  claim if result.any(message => not has_gaps(message)) {
-    every number: u8 {
-      not 1 <= number <= segment.label.total
-        or number == segment.number
-        or (earlier_draft is some(draft) and draft.has(number))
+  claim every earlier: Draft? {
+    if (old self).is_first_fit(earlier, old segment, now)
+        and result.any(message => not has_gaps(message)) {
+      every number: u8 {
+        not 1 <= number <= segment.label.total
+          or number == segment.number
+          or (earlier is some(draft) and draft.has(number))
+      }
     }
   }
 
   // If another version was waiting, its message is returned, and this version is kept.
-  claim if earlier_draft is some(draft) and draft.has(segment.number) {
-    result.size == 1
-      and result[0].content is :incomplete(incomplete)
-      and draft.is_cut_into(@alphabet, incomplete.fragments)
-      and @drafts.get(segment.label) is some(next)
-      and next.segments == [segment]
+  claim every draft: Draft {
+    if (old self).is_first_fit(draft, old segment, now) and draft.has(segment.number) {
+      result.size == 1
+        and result[0].content is :incomplete(incomplete)
+        and draft.is_cut_into(@alphabet, incomplete.fragments)
+        and @drafts.by_id.get((old self).next_id(old segment)) is some(next)
+        and next.segments == [segment]
+    }
   }
 
   var messages = List<Message>()
-  if @drafts.get(segment.label) is some(earlier)
+  var found = @drafts.remove_first_fit(segment, @settings.spread_ms)
+  if found is some(earlier)
       and reason_to_end(earlier, segment.number, now, @settings.wait_ms) is some(cause) {
     ended_at: Deadline = if cause is :expired { @deadline(earlier.began_at) } else { now }
-    ended = @drafts.swap_remove(segment.label) else panic("it was just found")
-    messages.push(@give_up(ended, cause, ended_at))
+    messages.push(@give_up(earlier, cause, ended_at))
+    found = none
   }
 
-  prove every held: Segment { @copies_of(held) == (old self).copies_of(held) }
-  spec cleared = self
-
   @accepted.put(segment, (), i128(now) + @settings.remember_ms)
-  var draft = @drafts.swap_remove(segment.label) else @begin(segment.label, now)
+  var draft = found else @begin(segment, now)
   prove every held: Segment {
-    @copies_of(held) + (if draft.segments.has(held) { 1 } else { 0 }) == cleared.copies_of(held)
+    @copies_of(held) + (if draft.segments.has(held) { 1 } else { 0 }) == (old self).copies_of(held)
   }
 
   prove not draft.segments.has(segment)
-  if @in_doubt.has(segment.label, now) { draft.doubt() }
+  if segment.sent_at is none and @in_doubt.has(segment.label, now) { draft.doubt() }
   draft.add(segment, now)
-  if draft.is_complete() {
-    messages.push(@finish(draft))
-  } else {
-    @drafts.put(copy draft.label, draft)
-  }
+  if draft.is_complete() { messages.push(@finish(draft)) } else { @drafts.add(draft) }
 
   messages
 }
 
-fn Joiner.begin(edit self, label: Label, now: Int) -> Draft {
-  @timers.push(Timer { began_at: now, label }, is_earlier)
-  Draft(label, now)
+// Returns an empty draft for this part.
+fn Joiner.begin(edit self, segment: Segment, now: Int) -> Draft {
+  draft = Draft(segment.label, now, if segment.sent_at is none { none } else { @next_serial })
+  @next_serial += 1
+  @timers.push(Timer { began_at: now, id: draft.id() }, is_earlier)
+  draft
 }
 
 fn Joiner.finish(edit self, draft: Draft) -> Message {
@@ -428,13 +454,15 @@ fn Joiner.give_up(edit self, draft: Draft, cause: Cause, ended_at: Deadline) -> 
   claim has_gaps(result) and ended_by(result, cause)
 
   @returned = proof_only(@returned + [draft])
-  @doubt(draft.label, max(ended_at, draft.latest_at))
+  if draft.sent is none { @doubt(draft.label, max(ended_at, draft.latest_at)) }
   fragments = draft.fragments(@alphabet)
   incomplete = Incomplete { cause, gaps: draft.gaps(), fragments, guess: @guess(draft) }
   message_of(draft, :incomplete(incomplete))
 }
 
 fn Joiner.guess(self, draft: Draft) -> Text? {
+  if draft.sent is not none { return none }
+
   var filled = copy draft
   gaps = draft.gaps()
   for at, number in gaps {
@@ -471,5 +499,6 @@ fn message_of(draft: Draft, take content: Content) -> Message {
     total: draft.label.total,
     began_at_ms: draft.began_at,
     content,
+    sent_at_ms: draft.sent?.earliest,
   }
 }

@@ -51,8 +51,9 @@ test "shuffled parts come out as one message" {
 
   receipt = joiner.push_data(7, "ann", 0, seven_bit(hex("0003070302"), "500 to "))
   content = Content.whole("Send 500 to Wanjiku")
-  expect receipt.messages
-    == [Message { sender: "ann", reference: 7, total: 3, began_at_ms: 5, content }]
+  expect receipt.messages == [
+    Message { sender: "ann", reference: 7, total: 3, began_at_ms: 5, content, sent_at_ms: none },
+  ]
   expect joiner.waiting() == 0 and joiner.expire(1000).is_empty()
 }
 
@@ -73,6 +74,7 @@ test "a message with no reference is returned each time that it comes" {
     total: 1,
     began_at_ms: 1,
     content: :whole("BAL"),
+    sent_at_ms: none,
   }
 
   for _ in 0..2 { expect joiner.push(part).messages == [message] }
@@ -410,7 +412,7 @@ test "a part that's refused changes nothing" {
 
 // How many entries each of the joiner's stores holds.
 fn Joiner.held(self) -> List<Int> {
-  [@drafts.size, @timers.size, @accepted.size(), @in_doubt.size(), @dropped.size()]
+  [@drafts.by_id.size, @timers.size, @accepted.size(), @in_doubt.size(), @dropped.size()]
 }
 
 test "memory stays level under a steady stream, and is all freed once that stops" {
@@ -443,5 +445,6 @@ test "a setup that can't work is refused" {
   tables = sample_tables()
   expect Joiner(Settings { ..settings, wait_ms: each(0, -1) }, tables) fails :wait_not_positive
   expect Joiner(Settings { ..settings, remember_ms: 99 }, tables) fails :remember_less_than_wait
+  expect Joiner(Settings { ..settings, spread_ms: -1 }, tables) fails :negative_spread
   expect Joiner(settings, []) fails :tables(:no_default)
 }

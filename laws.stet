@@ -34,7 +34,7 @@ pub fn a_copy_is_dropped(
   if first.is_retransmission { return proof_only(true) }
 
   for call in between {
-    invariant segment_of(part.sender, parsed) is some(segment)
+    invariant segment_of(part, parsed) is some(segment)
       and joiner.accepted.until(segment) is some(until)
       and until >= forgotten_at
 
@@ -76,8 +76,7 @@ pub fn no_part_vanishes(
       :push(part) => {
         receipt = joiner.push(part) catch _ { continue }
         spec parsed = user_data.read(part.coding_scheme, part.has_header, part.user_data)
-        spec is_accepted =
-          segment_of(part.sender, parsed) == segment and not receipt.is_retransmission
+        spec is_accepted = segment_of(part, parsed) == segment and not receipt.is_retransmission
         spec times_accepted += if is_accepted { 1 } else { 0 }
         spec numbered += receipt.messages[
           ..receipt.messages.size - if parsed.place is none { 1 } else { 0 }

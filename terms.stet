@@ -16,19 +16,25 @@ spec fn is_oldest_first(messages: [Message]) -> Bool {
   }
 }
 
-// The message tells the truth about the draft. This leaves out its cause and its guess.
+spec fn is_sent_within(spread: Int, draft: Draft) -> Bool {
+  every a in draft.segments, b in draft.segments { are_sent_within(spread, a, b) }
+}
+
+// The message tells the truth about the draft. This leaves out its cause, and the text of a guess.
 spec fn reports(alphabet: Alphabet, message: Message, draft: Draft) -> Bool {
   is_complete = every number: u8 { not draft.lacks(number) }
   message.sender == draft.label.sender
     and message.reference == draft.label.reference
     and message.total == draft.label.total
     and message.began_at_ms == draft.began_at
+    and message.sent_at_ms == draft.sent?.earliest
     and match message.content {
       :whole(text) =>
         is_complete and not draft.is_in_doubt and text == draft.text_of(alphabet, draft.segments)
       :doubtful(text) =>
         is_complete and draft.is_in_doubt and text == draft.text_of(alphabet, draft.segments)
       :incomplete(incomplete) => not is_complete
+        and (draft.sent is none or incomplete.guess is none)
         and (every number: u8 { incomplete.gaps.has(number) == draft.lacks(number) })
         and draft.is_cut_into(alphabet, incomplete.fragments)
     }
@@ -44,6 +50,7 @@ spec fn reports_unnumbered(
     and message.reference is none
     and message.total == 1
     and message.began_at_ms == part.arrived_at_ms
+    and message.sent_at_ms == part.sent_at_ms
     and message.content is :whole(text)
     and text == alphabet.text_of(parsed.coding, [parsed.body])
 }
@@ -60,8 +67,7 @@ spec fn Joiner.accounts_for(self, before: Joiner, messages: [Message]) -> Bool {
 
 // How many messages have this part, among those that are waiting and those that were ever returned.
 spec fn Joiner.copies_of(self, segment: Segment) -> Int {
-  is_waiting = @drafts.get(segment.label) is some(draft) and draft.segments.has(segment)
-  @returned.count(ended => ended.segments.has(segment)) + if is_waiting { 1 } else { 0 }
+  @returned.count(ended => ended.segments.has(segment)) + @drafts.copies_of(segment)
 }
 
 // This part is in one more message than it was, and no other is gained or lost.
@@ -75,9 +81,9 @@ spec fn Joiner.is_due(self, draft: Draft, now: Int) -> Bool {
   draft.began_at + @settings.wait_ms <= now
 }
 
-// The draft under this label, unless its wait is over by `now`.
-spec fn Joiner.waiting_at(self, label: Label, now: Int) -> Draft? {
-  draft = try @drafts.get(label)
+// The draft with this id, unless its wait is over by `now`.
+spec fn Joiner.waiting_at(self, id: DraftId, now: Int) -> Draft? {
+  draft = try @drafts.by_id.get(id)
   if @is_due(draft, now) { none } else { draft }
 }
 
@@ -85,57 +91,99 @@ spec fn Joiner.waiting_at(self, label: Label, now: Int) -> Draft? {
 // each and oldest first, so no part is gained or lost.
 spec fn Joiner.gave_up(self, before: Joiner, messages: [Message], now: Int, cause: Cause) -> Bool {
   @accounts_for(before, messages)
-    and (every label: Label { @drafts.get(label) == before.waiting_at(label, now) })
+    and (every id: DraftId { @drafts.by_id.get(id) == before.waiting_at(id, now) })
     and (every segment: Segment { @copies_of(segment) == before.copies_of(segment) })
-    and (every _, draft in before.drafts {
+    and (every _, draft in before.drafts.by_id {
       if before.is_due(draft, now) { @returned[before.returned.size..].has(draft) }
     })
     and (every i in before.returned.size..@returned.size {
-      before.is_due(@returned[i], now) and before.drafts.get(@returned[i].label) == @returned[i]
+      before.is_due(@returned[i], now)
+        and before.drafts.by_id.get(@returned[i].id()) == @returned[i]
     })
     and (every message in messages { ended_by(message, cause) })
     and is_oldest_first(messages)
 }
 
-// A part of a long message is known by its sender and by all that its header says.
-spec fn segment_of(sender: [u8], parsed: UserData) -> Segment? {
+// A part of a long message is known by its sender, its sent time and all that its header says.
+spec fn segment_of(part: Part, parsed: UserData) -> Segment? {
   Place { reference, is_wide, total, number } = try parsed.place
-  label = Label { sender, reference, is_wide, total, coding: parsed.coding }
-  Segment { label, number, body: parsed.body }
+  label = Label { sender: part.sender, reference, is_wide, total, coding: parsed.coding }
+  Segment { label, sent_at: part.sent_at_ms, number, body: parsed.body }
 }
 
-// The part was added to `earlier`, the draft that was waiting under its label, if it fits there.
-// Otherwise it began a new draft, and `earlier` is among the messages, with the reason. Either way,
-// a part that comes while its reference is in doubt puts its draft in doubt.
+// `found` is the first to have begun of the waiting drafts that the part fits, or none if it fits
+// none. Just one value meets this.
+spec fn Joiner.is_first_fit(self, found: Draft?, segment: Segment, now: Int) -> Bool {
+  spread = @settings.spread_ms
+  (if found is some(first) {
+    @waiting_at(first.id(), now) == first and first.fits(segment, spread)
+  } else {
+    true
+  })
+    and every _, draft in @drafts.by_id {
+      @is_due(draft, now)
+        or not draft.fits(segment, spread)
+        or (found is some(first) and (first.serial else 0) <= (draft.serial else 0))
+    }
+}
+
+// The id that a draft would get if this part began one.
+spec fn Joiner.next_id(self, segment: Segment) -> DraftId {
+  DraftId {
+    label: segment.label,
+    serial: if segment.sent_at is none { none } else { @next_serial },
+  }
+}
+
+// The part was added to `earlier`, the draft that it went to, if there's room and time for it
+// there. Otherwise it began a new draft, and `earlier` is among the messages, with the reason.
+// Either way, no other draft is disturbed, and a part with no sent time that comes while its
+// reference is in doubt puts its draft in doubt.
 spec fn Joiner.placed(
   self,
+  start: Joiner,
   segment: Segment,
   now: Int,
   earlier: Draft?,
   messages: [Message],
 ) -> Bool {
+  is_in_time = earlier is some(it) and (it.began_at - now).abs() < @settings.wait_ms
+  joined = if is_in_time and earlier is some(it) and not it.has(segment.number) {
+    earlier
+  } else {
+    none
+  }
+
+  id = joined?.id() else start.next_id(segment)
+  is_rest_unchanged = every other: DraftId {
+    other == id
+      or @drafts.by_id.get(other)
+        == if earlier?.id() == other { none } else { start.waiting_at(other, now) }
+  }
+
   // If it isn't waiting, then it was the last to be returned, and complete.
-  found = @drafts.get(segment.label) else @returned.last()
+  found = @drafts.by_id.get(id) else @returned.last()
   draft = found else return false
-  is_doubted = @in_doubt.has(segment.label, now)
-  is_new = draft.began_at == now and draft.segments == [segment] and draft.is_in_doubt == is_doubted
-  if not @drafts.has(segment.label)
+  if not @drafts.by_id.has(id)
       and not (messages.last() is some(last)
         and reports(@alphabet, last, draft)
         and not has_gaps(last)) {
     return false
   }
 
-  some(before) = earlier else return is_new
-
-  is_in_time = (before.began_at - now).abs() < @settings.wait_ms
-  if is_in_time and not before.has(segment.number) {
-    return draft.began_at == before.began_at
-      and draft.is_in_doubt == (before.is_in_doubt or is_doubted)
-      and every held: Segment {
-        draft.segments.has(held) == (before.segments.has(held) or held == segment)
-      }
+  is_doubted = joined?.is_in_doubt == true or @in_doubt.has(segment.label, now)
+  if not is_rest_unchanged or (segment.sent_at is none and draft.is_in_doubt != is_doubted) {
+    return false
   }
+
+  if joined is some(before) {
+    return draft.began_at == before.began_at and every held: Segment {
+      draft.segments.has(held) == (before.segments.has(held) or held == segment)
+    }
+  }
+
+  is_new = draft.began_at == now and draft.segments == [segment]
+  some(before) = earlier else return is_new
 
   cause = if is_in_time { Cause.conflict(segment.number) } else { :expired }
   is_new and any message in messages {
@@ -146,7 +194,7 @@ spec fn Joiner.placed(
 // The same part is remembered, or is in a message that's still waiting.
 spec fn Joiner.has_seen(self, segment: Segment, now: Int) -> Bool {
   (@accepted.until(segment) is some(until) and now < until)
-    or (@waiting_at(segment.label, now) is some(draft) and draft.segments.has(segment))
+    or any _, draft in @drafts.by_id { not @is_due(draft, now) and draft.segments.has(segment) }
 }
 
 // A part is remembered for as long as it was, unless that ended a whole wait before `now`.

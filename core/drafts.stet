@@ -17,6 +17,11 @@ pub type Drafts {
 
 pub fn Drafts.new() -> Drafts { Drafts { by_id: Map(), by_sent: Map() } }
 
+// How many of the drafts have this part.
+pub spec fn Drafts.copies_of(self, segment: Segment) -> Int {
+  @by_id.values().count(draft => draft.segments.has(segment))
+}
+
 pub fn Drafts.add(edit self, take draft: Draft) {
   proved require not @by_id.has(draft.id()), draft.segments.size > 0
 

@@ -125,7 +125,7 @@ int main(void) {
   for (int64_t number = 1; getline(&line, &capacity, stdin) >= 0; number++) {
     if (line[0] == '#' || line[strspn(line, " \t\r\n")] == 0) continue;
 
-    joiner_Part part;
+    joiner_Part part = {0};
     if (!read_part(line, &part)) {
       fprintf(stderr, "line %" PRId64 " isn't a part\n", number);
       status = 1;
