@@ -9,6 +9,7 @@ part terms, laws
 import ./core/alphabet { Alphabet, BadTables, Table }
 import ./core/draft { Draft, DraftId, Fragment, Label, Segment, are_sent_within }
 import ./core/drafts { Drafts }
+import ./core/history { History }
 import ./core/recent { Recent }
 import ./core/times { Deadline, SteadyClock, end_of_time, is_within }
 import ./core/user_data { Body, Place, Refusal, UserData }
@@ -61,7 +62,7 @@ pub data Incomplete {
 pub type Content =
   | whole(Text)
   // There's a part for every number, but they may come from two messages, since another one with
-  // this reference could still have had parts on their way.
+  // this reference could still have had parts on their way, or had one sent at about the same time.
   | doubtful(Text)
   | incomplete(Incomplete)
 
@@ -94,6 +95,7 @@ pub type Joiner {
   next_serial: Int = 0,
   timers: Heap<Timer> = Heap(),
   accepted: Recent<Segment, ()> = Recent.new(),
+  history: History = History.new(),  // An index of `accepted`, by sent time.
   // These two are only for parts without sent times.
   in_doubt: Recent<Label, ()> = Recent.new(),
   dropped: Recent<(Label, u8), Retransmission> = Recent.new(),  // The latest for each number.
@@ -253,8 +255,9 @@ export fn Joiner.expire(edit self, now_ms: Int) -> List<Message> {
   messages = @give_up_until(now_ms, :expired)
 
   // The next call may be stamped up to a wait before this one, and has to find all that it needs.
+  // No message that's still waiting began before that, so its rivals are kept too.
   earliest = i128(@clock.follow(now_ms)) - @settings.wait_ms
-  @accepted.sweep(earliest)
+  @accepted.sweep(earliest, segment => @history.forget(segment))
   @in_doubt.sweep(earliest)
   @dropped.sweep(earliest)
   messages
@@ -408,7 +411,9 @@ fn Joiner.accept(edit self, take segment: Segment, now: Int) -> List<Message> {
     found = none
   }
 
-  @accepted.put(segment, (), i128(now) + @settings.remember_ms)
+  until = i128(now) + @settings.remember_ms
+  @accepted.put(segment, (), until)
+  @history.remember(segment, until)
   var draft = found else @begin(segment, now)
   prove every held: Segment {
     @copies_of(held) + (if draft.segments.has(held) { 1 } else { 0 }) == (old self).copies_of(held)
@@ -417,7 +422,12 @@ fn Joiner.accept(edit self, take segment: Segment, now: Int) -> List<Message> {
   prove not draft.segments.has(segment)
   if segment.sent_at is none and @in_doubt.has(segment.label, now) { draft.doubt() }
   draft.add(segment, now)
-  if draft.is_complete() { messages.push(@finish(draft)) } else { @drafts.add(draft) }
+  if draft.is_complete() {
+    if @history.has_rival(draft, @settings.spread_ms) { draft.doubt() }
+    messages.push(@finish(draft))
+  } else {
+    @drafts.add(draft)
+  }
 
   messages
 }
@@ -439,11 +449,14 @@ fn Joiner.finish(edit self, draft: Draft) -> Message {
   text = draft.text(@alphabet)
   if not draft.is_in_doubt { return message_of(draft, :whole(text)) }
 
-  // If this is a mix, then the part that it displaced is still to come, and could spoil the next.
-  @doubt(draft.label, draft.latest_at)
+  if draft.sent is none {
+    // If this is a mix, then the part that it displaced is still to come, and could spoil the next.
+    @doubt(draft.label, draft.latest_at)
 
-  // Several parts agree on this time, where a single stamp could be far in the past by mistake.
-  @cut_endless_doubt(draft.label, draft.latest_at)
+    // Several parts agree on this time, where a single stamp could be far in the past by mistake.
+    @cut_endless_doubt(draft.label, draft.latest_at)
+  }
+
   message_of(draft, :doubtful(text))
 }
 

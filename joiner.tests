@@ -432,6 +432,31 @@ test "memory stays level under a steady stream, and is all freed once that stops
   expect joiner.held() == [0, 0, 0, 0, 0]
 }
 
+test "memory stays level with sent times too, and is all freed" {
+  (senders, pace) = each((1, 0), (1, 1), (1, 100), (5000, 1))
+  var joiner = Joiner(Settings { ..settings, spread_ms: 10 }, sample_tables())
+  for now in 0..5000 {
+    data = seven_bit([0, 3, 7, 2, if now % 3 == 0 { 2 } else { 1 }], "{now}")
+    sender = "{now % senders}"
+    _ = joiner.push(Part {
+      sender: sender.bytes,
+      arrived_at_ms: now,
+      coding_scheme: 0,
+      has_header: true,
+      user_data: data,
+      sent_at_ms: now * pace,
+    })
+
+    limit = 2 * (settings.remember_ms + settings.wait_ms)
+    expect joiner.held().all(count => count <= limit)
+    if now % 100 == 0 { expect joiner.history.size() <= 2 * limit }
+  }
+
+  for now in 6000..6500 { _ = joiner.expire(now) }
+
+  expect joiner.held() == [0, 0, 0, 0, 0] and joiner.history.size() == 0
+}
+
 test "the shortest and the longest waits work" {
   wait_ms = each(1, Int.max_value())
   var joiner = Joiner(Settings { wait_ms, remember_ms: wait_ms }, sample_tables())

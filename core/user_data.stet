@@ -22,6 +22,9 @@ pub data Languages { basic: u8 = 0, extension: u8 = 0 }
 // Each code is a septet, or half of a UTF-16 unit.
 pub data Body { languages: Languages, codes: List<u8> }
 
+Languages is Ordered
+Body is Ordered
+
 // `place` is none for a message that was sent in one piece.
 pub data UserData { coding: Coding, place: Place?, body: Body }
 

@@ -131,3 +131,59 @@ test "parts with and without sent times give each other no doubt and no guess" {
   expect send(edit it, 1, 2, "c", 0, other) == ""
     and shown(it.flush()) == "flushed c, lacks [2]{sent}"
 }
+
+test "a message is doubtful after a conflict, but the next one that's sent later isn't" {
+  var it = new_joiner()
+  expect send(edit it, 1, 2, "Pay 100 ", 0, 100_000) == ""
+  expect send(edit it, 1, 2, "Pay 9000 ", 1000, 103_000)
+    == "conflict(1) Pay 100 , lacks [2], sent 100000"
+  expect send(edit it, 2, 2, "to Bob", 2000, 104_000) == "doubtful Pay 9000 to Bob, sent 103000"
+  expect send(edit it, 1, 2, "Pay 5 ", 3000, 115_000) == ""
+  expect send(edit it, 2, 2, "to Cy", 4000, 115_000) == "Pay 5 to Cy, sent 115000"
+}
+
+test "a rival counts if it was remembered when the message began" {
+  var it = new_joiner(remember_ms: 60_000)
+  expect send(edit it, 1, 3, "a", 0, 100_000) == ""
+  expect send(edit it, 1, 3, "b", 50_000, 103_000) == "conflict(1) a, lacks [2, 3], sent 100000"
+  expect send(edit it, 2, 3, "c", 55_000, 101_000) == ""
+  expect send(edit it, 3, 3, "d", 100_000, 104_000) == "doubtful bcd, sent 101000"
+}
+
+test "a part that fits two messages goes to the first, which is then doubtful" {
+  var it = new_joiner()
+  expect send(edit it, 1, 2, "Pay 100 ", 0, 16_000) == ""
+    and send(edit it, 1, 2, "Pay 9000 ", 1000, 0) == ""
+  expect send(edit it, 2, 2, "to Ann", 2000, 8000) == "doubtful Pay 100 to Ann, sent 8000"
+  expect shown(it.flush()) == "flushed Pay 9000 , lacks [2], sent 0"
+}
+
+test "a rival counts up to exactly the spread, and for less than the memory time" {
+  var it = new_joiner()
+  (sent, is_near) = each((-10_001, false), (-10_000, true), (15_000, true), (15_001, false))
+  (at, is_remembered) = each((599_999, true), (600_000, false))
+  expect send(edit it, 1, 2, "x", 0, sent) == "" and it.flush().size == 1
+  expect send(edit it, 1, 2, "a", at, 0) == ""
+  expect send(edit it, 2, 2, "b", at + 59_999, 5000)
+    == if is_near and is_remembered { "doubtful ab, sent 0" } else { "ab, sent 0" }
+}
+
+test "a forgotten message that comes again isn't its own rival" {
+  var it = new_joiner()
+  expect send(edit it, 1, 2, "a", 0, 0) == "" and send(edit it, 2, 2, "b", 5000, 0) == "ab, sent 0"
+  expect send(edit it, 1, 2, "a", 600_000, 0) == ""
+    and send(edit it, 2, 2, "b", 605_000, 0) == "ab, sent 0"
+}
+
+test "a numbered message of one part is never doubtful" {
+  var it = new_joiner()
+  expect send(edit it, 1, 1, "a", 0, 0) == "a, sent 0"
+    and send(edit it, 1, 1, "b", 0, 0) == "b, sent 0"
+}
+
+test "a doubtful message with sent times doesn't put one without in doubt" {
+  var it = new_joiner()
+  for text in ["x", "a"] { _ = send(edit it, 1, 2, text, 0, 0) }
+  expect send(edit it, 2, 2, "b", 0, 0) == "doubtful ab, sent 0"
+  expect send(edit it, 1, 2, "c", 0, none) == "" and send(edit it, 2, 2, "d", 0, none) == "cd"
+}
