@@ -99,7 +99,8 @@ pub type Joiner {
   // These two are only for parts without sent times.
   in_doubt: Recent<Label, ()> = Recent.new(),
   dropped: Recent<(Label, u8), Retransmission> = Recent.new(),  // The latest for each number.
-  // The draft behind each numbered message that has ever been returned. Only proofs see this.
+  // The draft behind each message with a reference or a sent time that has ever been returned. Only
+  // proofs see this.
   returned: ProofOnly<List<Draft>> = proof_only([]),
 }
   claim 0 < @settings.wait_ms <= @settings.remember_ms and @settings.spread_ms >= 0
@@ -198,11 +199,18 @@ export fn Joiner.push(edit self, part: Part) -> Receipt fails Refusal {
     @gave_up(old self, result.messages, arrival, :expired)
   }
 
-  // A part with no reference comes back whole at once, after the messages that were due.
-  claim if succeeds and parsed.place is none {
-    not result.is_retransmission
-      and result.messages.last() is some(last)
+  // A part with no reference comes back whole at once, after the messages that were due, unless it
+  // has a sent time and is dropped.
+  claim if succeeds and parsed.place is none and not result.is_retransmission {
+    result.messages.last() is some(last)
       and reports_unnumbered(@alphabet, last, part, parsed)
+      and every message in result.messages[..result.messages.size - 1] {
+        ended_by(message, :expired)
+      }
+  }
+
+  claim if succeeds and segment_of(part, parsed) is none {
+    not result.is_retransmission
       and @gave_up(old self, result.messages[..result.messages.size - 1], arrival, :expired)
   }
 
@@ -213,7 +221,9 @@ export fn Joiner.push(edit self, part: Part) -> Receipt fails Refusal {
 
   now = part.arrived_at_ms
   var messages = @expire(now)
-  some(at) = place else {
+
+  // With neither of these, there's no telling a retransmission from the same words sent twice.
+  if place is none and part.sent_at_ms is none {
     content = Content.whole(@alphabet.decode(coding, [body]))
     messages.push(Message {
       sender: part.sender,
@@ -221,7 +231,7 @@ export fn Joiner.push(edit self, part: Part) -> Receipt fails Refusal {
       total: 1,
       began_at_ms: now,
       content,
-      sent_at_ms: part.sent_at_ms,
+      sent_at_ms: none,
     })
 
     return Receipt { is_retransmission: false, messages }
@@ -229,13 +239,13 @@ export fn Joiner.push(edit self, part: Part) -> Receipt fails Refusal {
 
   label = Label {
     sender: part.sender,
-    reference: at.reference,
-    is_wide: at.is_wide,
-    total: at.total,
+    reference: place?.reference,
+    is_wide: place?.is_wide else false,
+    total: place?.total else 1,
     coding,
   }
 
-  segment = Segment { label, sent_at: part.sent_at_ms, number: at.number, body }
+  segment = Segment { label, sent_at: part.sent_at_ms, number: place?.number else 1, body }
   prove segment_of(part, parsed) == segment
   is_retransmission = @is_retransmission(segment, now)
   if is_retransmission { @set_aside(segment, now) } else { messages.append(@accept(segment, now)) }

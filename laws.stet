@@ -13,9 +13,9 @@ spec fn Call.is_before(self, limit: Int) -> Bool {
   }
 }
 
-// Once a numbered part is accepted, a copy that's stamped less than `remember_ms` later is dropped,
-// and completes no message. Any calls may come in between, unless one is stamped a whole wait after
-// that time ran out.
+// Once a part with a reference or a sent time is accepted, a copy that's stamped less than
+// `remember_ms` later is dropped, and completes no message. Any calls may come in between, unless
+// one is stamped a whole wait after that time ran out.
 pub fn a_copy_is_dropped(
   edit joiner: Joiner,
   part: Part,
@@ -24,7 +24,7 @@ pub fn a_copy_is_dropped(
 ) -> ProofOnly<Bool> {
   spec forgotten_at = part.arrived_at_ms + (old joiner).settings.remember_ms
   spec parsed = user_data.read(part.coding_scheme, part.has_header, part.user_data)
-  proved require parsed succeeds and parsed.place is not none
+  proved require parsed succeeds and (parsed.place is not none or part.sent_at_ms is not none)
   proved require copied_at < forgotten_at
   proved require every call in between { call.is_before(forgotten_at + joiner.settings.wait_ms) }
 
@@ -54,8 +54,9 @@ pub fn a_copy_is_dropped(
   proof_only(again.is_retransmission and every message in again.messages { has_gaps(message) })
 }
 
-// Take any calls on a new joiner, and then a flush. Each numbered message that came back reports
-// one draft, and those drafts hold a part just as many times as it was accepted.
+// Take any calls on a new joiner, and then a flush. Each message that came back with a reference or
+// a sent time reports one draft, and those drafts hold a part just as many times as it was
+// accepted.
 pub fn no_part_vanishes(
   settings: Settings,
   tables: [Table],
@@ -79,7 +80,7 @@ pub fn no_part_vanishes(
         spec is_accepted = segment_of(part, parsed) == segment and not receipt.is_retransmission
         spec times_accepted += if is_accepted { 1 } else { 0 }
         spec numbered += receipt.messages[
-          ..receipt.messages.size - if parsed.place is none { 1 } else { 0 }
+          ..receipt.messages.size - if segment_of(part, parsed) is none { 1 } else { 0 }
         ]
       }
       :expire(now) => {

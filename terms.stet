@@ -104,11 +104,17 @@ spec fn Joiner.gave_up(self, before: Joiner, messages: [Message], now: Int, caus
     and is_oldest_first(messages)
 }
 
-// A part of a long message is known by its sender, its sent time and all that its header says.
+// A part is known by its sender, its sent time and all that its header says. It isn't known again
+// if it has neither a reference nor a sent time.
 spec fn segment_of(part: Part, parsed: UserData) -> Segment? {
-  Place { reference, is_wide, total, number } = try parsed.place
-  label = Label { sender: part.sender, reference, is_wide, total, coding: parsed.coding }
-  Segment { label, sent_at: part.sent_at_ms, number, body: parsed.body }
+  UserData { coding, place, body } = parsed
+  some(Place { reference, is_wide, total, number }) = place else {
+    label = Label { sender: part.sender, reference: none, is_wide: false, total: 1, coding }
+    return Segment { label, sent_at: try part.sent_at_ms, number: 1, body }
+  }
+
+  label = Label { sender: part.sender, reference, is_wide, total, coding }
+  Segment { label, sent_at: part.sent_at_ms, number, body }
 }
 
 // `found` is the first to have begun of the waiting drafts that the part fits, or none if it fits

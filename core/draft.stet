@@ -4,8 +4,9 @@ import ./alphabet { Alphabet }
 import ./times { Span }
 import ./user_data { Body, Coding }
 
-// What all the parts of one message have in common.
-pub data Label { sender: List<u8>, reference: u16, is_wide: Bool, total: u8, coding: Coding }
+// What all the parts of one message have in common. A short message with a sent time is handled as
+// one of one part, with no reference, so that its copies are dropped too.
+pub data Label { sender: List<u8>, reference: u16?, is_wide: Bool, total: u8, coding: Coding }
 
 // One part of a long message. A retransmission equals the original.
 pub data Segment { label: Label, sent_at: Int? = none, number: u8, body: Body }

@@ -187,3 +187,47 @@ test "a doubtful message with sent times doesn't put one without in doubt" {
   expect send(edit it, 2, 2, "b", 0, 0) == "doubtful ab, sent 0"
   expect send(edit it, 1, 2, "c", 0, none) == "" and send(edit it, 2, 2, "d", 0, none) == "cd"
 }
+
+test "a short message is dropped if it has the same sent time as one that's remembered" {
+  var it = new_joiner()
+  expect push(edit it, [], "BAL", 0, 7000) == "BAL, sent 7000"
+  expect push(edit it, [], "BAL", 30_000, 7000) == "(dropped)"
+  expect push(edit it, [], "BAL", 31_000, 8000) == "BAL, sent 8000"
+  expect push(edit it, [], "BAL", 32_000, none) == "BAL"
+  expect push(edit it, [], "BAL", 599_999, 7000) == "(dropped)"
+  expect push(edit it, [], "BAL", 600_000, 7000) == "BAL, sent 7000"
+}
+
+test "a short message isn't a copy of one that differs in any other way" {
+  var it = new_joiner()
+  data = seven_bit([], "a")
+  part = Part {
+    sender: "ann".bytes,
+    arrived_at_ms: 5,
+    coding_scheme: 0,
+    has_header: false,
+    user_data: data,
+    sent_at_ms: 0,
+  }
+
+  expect it.push(part).messages == [
+    Message {
+      sender: "ann",
+      reference: none,
+      total: 1,
+      began_at_ms: 5,
+      content: :whole("a"),
+      sent_at_ms: 0,
+    },
+  ]
+
+  for other in [Part { ..part, sender: "bob".bytes }, Part { ..part, coding_scheme: 8 }] {
+    expect it.push(other).messages.size == 1
+  }
+
+  // These have other codes, another table, and a reference.
+  expect push(edit it, [], "b", 5, 0) == "b, sent 0"
+  expect push(edit it, [0x25, 1, 1], "a", 5, 0) == "a, sent 0"
+  expect push(edit it, [0, 3, 0, 1, 1], "a", 5, 0) == "a, sent 0"
+  expect it.push(part).is_retransmission
+}
