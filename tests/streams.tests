@@ -7,6 +7,7 @@ import ../joiner { Joiner, Message, Part, Receipt, Settings }
 
 const wait = 6
 const remember = 15
+const spread = 3
 
 // What the parts of one message have in common.
 data Thread { sender: Text, reference: u16, is_wide: Bool, total: u8, is_sixteen_bit: Bool }
@@ -15,9 +16,16 @@ data Thread { sender: Text, reference: u16, is_wide: Bool, total: u8, is_sixteen
 fn Thread.head(self) -> Text { "{@sender} {@reference} {@total}" }
 fn Thread.name(self) -> Text { "{@head()} {@is_wide} {@is_sixteen_bit}" }
 
-// A part whose text names all its other fields, apart from the time. Turkish shows in one letter,
+// A part whose text names all its other fields, apart from the times. Turkish shows in one letter,
 // which has the same septet in either language.
-data Sent { at: Int, thread: Thread, number: u8, version: Int, is_turkish: Bool = false }
+data Sent {
+  at: Int,
+  thread: Thread,
+  number: u8,
+  version: Int,
+  is_turkish: Bool = false,
+  sent_at: Int? = none,
+}
 
 fn Sent.name(self) -> Text { "<{@thread.name()} {@number} v{@version}" }
 
@@ -34,8 +42,8 @@ fn Sent.codes(self) -> List<u8> {
   bytes
 }
 
-fn new_joiner(remember_ms: Int = remember) -> Joiner {
-  Joiner(Settings { wait_ms: wait, remember_ms }, sample_tables())
+fn new_joiner(remember_ms: Int = remember, spread_ms: Int = spread) -> Joiner {
+  Joiner(Settings { wait_ms: wait, remember_ms, spread_ms }, sample_tables())
 }
 
 fn push(edit target: Joiner, sent: Sent) -> Receipt { push_codes(edit target, sent, sent.codes()) }
@@ -54,6 +62,7 @@ fn push_codes(edit target: Joiner, sent: Sent, codes: [u8]) -> Receipt {
     coding_scheme: if is_sixteen_bit { 8 } else { 0 },
     has_header: true,
     user_data: data,
+    sent_at_ms: sent.sent_at,
   })
 }
 
@@ -95,8 +104,11 @@ fn any_part(edit rng: random.Rng, threads: [Thread], at: Int) -> Sent {
   Sent { at, thread, number, version: rng.below(3), is_turkish: rng.below(6) == 0 }
 }
 
+fn shown(sent_at: Int?) -> Text { sent_at.map(at => " sent {at}") else "" }
+
 fn described(message: Message) -> Text {
   head = "{message.sender.utf8_lossy()} {message.reference else 999} {message.total} {message.began_at_ms}"
+    + shown(message.sent_at_ms)
   match message.content {
     :whole(text) => "{head} whole {text}"
     :doubtful(text) => "{head} doubtful {text}"
@@ -112,7 +124,8 @@ data Waiting { parts: List<Sent>, is_in_doubt: Bool }
 
 type Model {
   remember_ms: Int,
-  waiting: List<Waiting> = [],
+  spread_ms: Int = spread,
+  waiting: List<Waiting> = [],  // In the order that their first parts were pushed.
   accepted: List<Sent> = [],
   dropped: List<Sent> = [],
   troubles: List<(Thread, Int)> = [],
@@ -123,17 +136,41 @@ fn joined(parts: [Sent]) -> Text {
   parts.sorted_by(part => part.number).map(part => part.text()).join("")
 }
 
+fn is_same(a: Sent, b: Sent) -> Bool { a.text() == b.text() and a.sent_at == b.sent_at }
+
+fn Model.could_join(self, a: Sent, b: Sent) -> Bool {
+  a.thread == b.thread and match (a.sent_at, b.sent_at) {
+    (none, none) => true
+    (some(one), some(other)) => (one - other).abs() <= @spread_ms
+    else => false
+  }
+}
+
+fn Model.has_rival(self, parts: [Sent]) -> Bool {
+  @accepted.any(other => {
+    not parts.any(part => is_same(part, other))
+      and parts.any(part => @could_join(part, other))
+      and parts[0].at - other.at < @remember_ms
+  })
+}
+
 fn Model.end(edit self, position: Int, cause: Str, now: Int) {
   Waiting { parts, is_in_doubt } = @waiting.remove(position)
   first = parts[0]
-  head = "{first.thread.head()} {first.at}"
+  head = "{first.thread.head()} {first.at}" + shown(parts.filter_map(part => part.sent_at).min())
   gaps = [1, 2, 3].filter(n => n <= first.thread.total and not parts.any(part => part.number == n))
-  if is_in_doubt or not gaps.is_empty() {
+  if first.sent_at is none and (is_in_doubt or not gaps.is_empty()) {
     for at in [now] + parts.map(part => part.at) { @troubles.push((first.thread, at)) }
   }
 
   if gaps.is_empty() {
-    form = if is_in_doubt { "doubtful" } else { "whole" }
+    is_doubtful = if first.sent_at is none {
+      is_in_doubt
+    } else {
+      parts.size > 1 and @has_rival(parts)
+    }
+
+    form = if is_doubtful { "doubtful" } else { "whole" }
     @returned.push((first.at, "{head} {form} {joined(parts)}"))
     return
   }
@@ -146,7 +183,12 @@ fn Model.end(edit self, position: Int, cause: Str, now: Int) {
     }
   }
 
-  guess = if filled.size == first.thread.total { joined(filled) } else { "" }
+  guess = if first.sent_at is none and filled.size == first.thread.total {
+    joined(filled)
+  } else {
+    ""
+  }
+
   @returned.push((first.at, "{head} {cause} {joined(parts)} {gaps} {guess}"))
 }
 
@@ -159,34 +201,32 @@ fn Model.expire(edit self, now: Int, cause: Str = "expired") {
   }
 }
 
-fn Model.position(self, sent: Sent) -> Int? {
-  @waiting.find_where(it => it.parts[0].thread == sent.thread)
-}
-
 // Returns true for a retransmission.
 fn Model.push(edit self, sent: Sent) -> Bool {
   @expire(sent.at)
-  is_waiting = @waiting.any(it => it.parts.any(part => part.text() == sent.text()))
-  if is_waiting
-      or @accepted.any(part => part.text() == sent.text() and sent.at - part.at < @remember_ms) {
+  is_waiting = @waiting.any(it => it.parts.any(part => is_same(part, sent)))
+  if is_waiting or @accepted.any(part => is_same(part, sent) and sent.at - part.at < @remember_ms) {
+    if sent.sent_at is not none { return true }
     if not is_waiting and sent.thread.total > 1 { @troubles.push((sent.thread, sent.at)) }
     @dropped.push(sent)
     return true
   }
 
   @accepted.push(sent)
-  if @position(sent) is some(at) and @waiting[at].parts[0].at - sent.at >= wait {
+  var fit = @waiting.find_where(it => it.parts.all(part => @could_join(part, sent)))
+  if fit is some(at) and @waiting[at].parts[0].at - sent.at >= wait {
     @end(at, "expired", @waiting[at].parts[0].at + wait)
+    fit = none
   }
 
-  if @position(sent) is some(at) and @waiting[at].parts.any(part => part.number == sent.number) {
+  if fit is some(at) and @waiting[at].parts.any(part => part.number == sent.number) {
     @end(at, "conflict({sent.number})", sent.at)
+    fit = none
   }
 
-  if @position(sent) is none { @waiting.push(Waiting { parts: [], is_in_doubt: false }) }
+  if fit is none { @waiting.push(Waiting { parts: [], is_in_doubt: false }) }
 
-  position = @waiting.find_where(it => it.parts.all(part => part.thread == sent.thread))
-    else panic("it was just added")
+  position = fit else @waiting.size - 1
   @waiting[position].parts.push(sent)
   if @troubles.any(((thread, at)) => thread == sent.thread and sent.at - at < wait) {
     @waiting[position].is_in_doubt = true
@@ -226,10 +266,18 @@ fn Pair.compare(edit self, messages: [Message]) {
 test "the joiner agrees with a plain model, while time steps back or briefly leaps" (seed: u64) {
   var rng = random.new(seed), clock = 0
   may_leap = each(false, true)
+  timed_parts = each(0, 2, 4)  // How many parts in 4 have a sent time.
+  spread_ms = [0, 1, spread][rng.below(3)]
+  sent_times = 1 + rng.below(1 << rng.below(6))
   remember_ms = [wait, wait + 1, remember][rng.below(3)]
-  var pair = Pair { real: new_joiner(remember_ms), model: Model { remember_ms } }
+  var pair = Pair {
+    real: new_joiner(remember_ms, spread_ms),
+    model: Model { remember_ms, spread_ms },
+  }
+
   threads = any_threads(edit rng)
   pace = 2 + rng.below(4)
+  burst = 1 + rng.below(1 + timed_parts)
   largest_step_back = [0, 1, wait, wait][rng.below(4)]
   for _ in 0..120 {
     clock += rng.below(if rng.below(20) == 0 { 4 * wait } else { pace })
@@ -244,7 +292,12 @@ test "the joiner agrees with a plain model, while time steps back or briefly lea
         clock += 1
         pair.expire(clock)
       }
-      else => pair.push(any_part(edit rng, threads, now))
+      else => {
+        for _ in 0..1 + rng.below(burst) {
+          sent_at = if rng.below(4) < timed_parts { some(rng.below(sent_times) - 2) } else { none }
+          pair.push(Sent { ..any_part(edit rng, threads, now), sent_at })
+        }
+      }
     }
   }
 }
@@ -252,6 +305,7 @@ test "the joiner agrees with a plain model, while time steps back or briefly lea
 test "whatever the clock does, each accepted part comes back once, in its own place" (seed: u64) {
   var rng = random.new(seed), real = new_joiner(), now = 0
   var accepted = List<Text>(), messages = List<Message>()
+  timed_parts = each(0, 3)  // How many parts in 4 have a sent time.
   threads = any_threads(edit rng)
   for _ in 0..120 {
     now += rng.below(7) - 2
@@ -263,7 +317,8 @@ test "whatever the clock does, each accepted part comes back once, in its own pl
 
     if rng.below(40) == 0 { messages.append(real.flush()) }
 
-    sent = any_part(edit rng, threads, at)
+    sent_at = if rng.below(4) < timed_parts { some(rng.below(4 * spread)) } else { none }
+    sent = Sent { ..any_part(edit rng, threads, at), sent_at }
     receipt = push(edit real, sent)
     if not receipt.is_retransmission { accepted.push(sent.text()) }
     messages.append(receipt.messages)
@@ -429,5 +484,56 @@ test "no whole message holds a stray part of a broken one" (seed: u64) {
     }
 
     for message in messages { expect not lookout.has_stray(message) }
+  }
+}
+
+// Each message has a slot of sent times to itself, so a returned sent time shows which one it is.
+// The slots have nothing to do with the order of arrival.
+test "messages that are sent far enough apart never mix, however alike they are" (seed: u64) {
+  runs_forward = each(true, false)
+  var rng = random.new(seed), link = List<Sent>(), arrivals = List<List<Sent>>()
+  thread = Thread { ..any_thread(edit rng, "ann"), total: u8(2 + rng.below(2)) }
+  slot_size = 2 * spread + 1
+  period = 1 + rng.below(10 * wait)
+  versions = 1 + rng.below(3)
+  for slot in 0..20 {
+    start = rng.below(period)
+    var arrived = List<Sent>()
+    for number in 1..=thread.total {
+      if rng.below(8) == 0 { continue }
+      at = start + rng.below(if rng.below(8) == 0 { 3 * wait } else { wait })
+      sent_at = slot * slot_size + rng.below(spread + 1)
+      sent = Sent { at, thread, number, version: rng.below(versions), sent_at }
+      arrived.push(sent)
+      if rng.below(2) == 0 { link.push(Sent { ..sent, at: at + rng.below(remember) }) }
+    }
+
+    link.extend(arrived)
+    arrivals.push(arrived)
+  }
+
+  rng.shuffle(edit link)
+  if runs_forward { link.sort_by(sent => sent.at) }
+
+  var real = new_joiner(), whole = List<Int>()
+  for message in link.flat_map(sent => push(edit real, sent).messages) + real.flush() {
+    sent_at = message.sent_at_ms else panic("its parts had sent times")
+    (text, gaps) = match message.content {
+      :whole(text) => (text, List<u8>())
+      :doubtful(_) => panic("it has no rival")
+      :incomplete(it) => (it.fragments.map(run => run.text).join(""), it.gaps)
+    }
+
+    parts = arrivals[sent_at / slot_size].filter(part => not gaps.has(part.number))
+    expect text == joined(parts) and parts.size + gaps.size == thread.total
+    expect sent_at == parts.filter_map(part => part.sent_at).min()
+    if gaps.is_empty() { whole.push(sent_at / slot_size) }
+  }
+
+  if not runs_forward { return }
+  for slot, parts in arrivals {
+    is_prompt = parts.all(a => parts.all(b => a.at - b.at < wait))
+    expect whole.count(it => it == slot)
+      == if parts.size == thread.total and is_prompt { 1 } else { 0 }
   }
 }
