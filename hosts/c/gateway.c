@@ -1,7 +1,7 @@
 // A stand-in for the gateway, which reads parts from standard input and prints what comes of them.
 // Each line is a comment that begins with #, or else a part:
 //
-//     ARRIVAL_MS SENDER CODING_SCHEME_HEX HAS_HEADER USER_DATA_HEX
+//     ARRIVAL_MS SENDER CODING_SCHEME_HEX HAS_HEADER USER_DATA_HEX [SENT_MS]
 #define _POSIX_C_SOURCE 200809L
 #include <errno.h>
 #include <inttypes.h>
@@ -11,7 +11,7 @@
 #include "gsm_tables.h"
 #include "joiner.h"
 
-static const joiner_Settings settings = {.wait_ms = 60 * 1000, .remember_ms = 10 * 60 * 1000};
+static const joiner_Settings settings = {.wait_ms = 60 * 1000, .remember_ms = 10 * 60 * 1000, .spread_ms = 10 * 1000};
 
 static const char *const refusals[] = {
   [joiner_Refusal_wrong_length] = "its length is wrong",
@@ -75,6 +75,7 @@ static void deliver(joiner_MessageList messages) {
         print_incomplete(&message->content.incomplete);
         break;
     }
+    if (message->sent_at_ms.is_some) printf(", sent at %" PRId64, message->sent_at_ms.value);
     putchar('\n');
   }
   joiner_drop_MessageList(&messages);
@@ -91,16 +92,22 @@ static bool read_hex(char *word, joiner_Bytes *bytes) {
   return true;
 }
 
-// The part points into the line.
-static bool read_part(char *line, joiner_Part *part) {
-  char *words[6];
-  for (int i = 0; i < 6; i++) words[i] = strtok(i == 0 ? line : NULL, " \t\r\n");
-  if (!words[4] || words[5]) return false;
-
+static bool read_time(const char *word, int64_t *ms) {
   char *end;
   errno = 0;
-  part->arrived_at_ms = strtoll(words[0], &end, 10);
-  if (*end || errno) return false;
+  *ms = strtoll(word, &end, 10);
+  return !*end && !errno;
+}
+
+// The part points into the line.
+static bool read_part(char *line, joiner_Part *part) {
+  char *words[7];
+  for (int i = 0; i < 7; i++) words[i] = strtok(i == 0 ? line : NULL, " \t\r\n");
+  if (!words[4] || words[6]) return false;
+
+  if (!read_time(words[0], &part->arrived_at_ms)) return false;
+  part->sent_at_ms.is_some = words[5] != NULL;
+  if (words[5] && !read_time(words[5], &part->sent_at_ms.value)) return false;
 
   joiner_Bytes scheme;
   if (!read_hex(words[2], &scheme) || scheme.size != 1) return false;

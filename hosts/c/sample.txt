@@ -1,4 +1,4 @@
-# ARRIVAL_MS SENDER CODING_SCHEME_HEX HAS_HEADER USER_DATA_HEX
+# ARRIVAL_MS SENDER CODING_SCHEME_HEX HAS_HEADER USER_DATA_HEX [SENT_MS]
 
 # A short message.
 1000 254700000001 00 0 05d3303bfd06
@@ -30,3 +30,15 @@
 
 # The stream ends before this message does.
 76000 254700000001 00 1 0a050003080202d8e537
+
+# Sent times tell three messages on one reference apart. Two end alike, and one has lost a part.
+77000 254700000004 00 1 10050003070201a8f576181483c140 0
+77100 254700000004 00 1 0e050003070201a8f57618540301 -20001
+77200 254700000004 00 1 0e050003070202d6f73028c84e03 20001
+77300 254700000004 00 1 0e050003070202d6f73028c84e03 10000
+77400 254700000004 00 1 0e050003070202d6f73028c84e03 10000
+77500 254700000004 00 1 11050003070201a8f576189483c16020 20001
+
+# With a sent time, a short message can be seen to be a retransmission too.
+78000 254700000001 00 0 05d3303bfd06 9223372036854775807
+78100 254700000001 00 0 05d3303bfd06 9223372036854775807
