@@ -20,3 +20,6 @@ done
 
 compile hosts/c/load.c dist/load
 dist/load
+
+compile hosts/c/backlog.c dist/backlog
+dist/backlog
