@@ -117,6 +117,12 @@ pub type Joiner {
   claim every id, draft in @drafts.by_id {
     @timers.items().has(Timer { began_at: draft.began_at, id })
   }
+  // Its parts are remembered until after it began, so they aren't freed while it waits.
+  claim every _, draft in @drafts.by_id {
+    every segment in draft.segments {
+      @accepted.until(segment) is some(until) and draft.began_at < until
+    }
+  }
   claim is_heap(@timers.items(), is_earlier)
   // So the other claims are about the settings and the tables that the gateway chose.
   claim every method {
@@ -347,9 +353,11 @@ fn Joiner.pop_timer(edit self) -> Draft? {
   @drafts.remove(timer.id)
 }
 
-// If times have stepped back, a draft can outlast the memory of its own parts.
+// If times have stepped back, a draft can outlast the memory of its own parts. They aren't freed
+// while it waits, so a new part needs no search of the drafts.
 fn Joiner.is_retransmission(self, segment: Segment, now: Int) -> Bool {
-  @accepted.has(segment, now) or @is_waiting(segment)
+  until = @accepted.until(segment) else return false
+  now < until or @is_waiting(segment)
 }
 
 fn Joiner.is_waiting(self, segment: Segment) -> Bool { @drafts.hold(segment, @settings.spread_ms) }
