@@ -227,6 +227,8 @@ export fn Joiner.push(edit self, part: Part) -> Receipt fails Refusal {
 
   now = part.arrived_at_ms
   var messages = @expire(now)
+  spec expired = messages
+  spec swept = self
 
   // With neither of these, there's no telling a retransmission from the same words sent twice.
   if place is none and part.sent_at_ms is none {
@@ -253,8 +255,25 @@ export fn Joiner.push(edit self, part: Part) -> Receipt fails Refusal {
 
   segment = Segment { label, sent_at: part.sent_at_ms, number: place?.number else 1, body }
   prove segment_of(part, parsed) == segment
+  prove every _, draft in @drafts.by_id { not @is_due(draft, now) }
+  prove @has_seen(segment, now) == (old self).has_seen(segment, now)
+  prove every earlier: Draft? {
+    if (old self).is_first_fit(earlier, segment, now) { @is_first_fit(earlier, segment, now) }
+  }
+
+  prove every id: DraftId { @waiting_at(id, now) == (old self).waiting_at(id, now) }
+  prove @next_serial == old @next_serial
+  prove every _, draft in old @drafts.by_id {
+    if @is_due(draft, now) {
+      any message in expired {
+        reports(@alphabet, message, draft) and ended_by(message, :expired)
+      }
+    }
+  }
+
   is_retransmission = @is_retransmission(segment, now)
   if is_retransmission { @set_aside(segment, now) } else { messages.append(@accept(segment, now)) }
+  prove expired.is_prefix_of(messages)
   Receipt { is_retransmission, messages }
 }
 
@@ -356,6 +375,9 @@ fn Joiner.pop_timer(edit self) -> Draft? {
 // If times have stepped back, a draft can outlast the memory of its own parts. They aren't freed
 // while it waits, so a new part needs no search of the drafts.
 fn Joiner.is_retransmission(self, segment: Segment, now: Int) -> Bool {
+  proved require every _, draft in @drafts.by_id { not @is_due(draft, now) }
+  claim result == @has_seen(segment, now)
+
   until = @accepted.until(segment) else return false
   now < until or @is_waiting(segment)
 }
@@ -383,6 +405,12 @@ fn reason_to_end(draft: Draft, number: u8, now: Int, wait: Int) -> Cause? {
 
 fn Joiner.accept(edit self, take segment: Segment, now: Int) -> List<Message> {
   proved require every _, draft in @drafts.by_id { not @is_due(draft, now) }
+  proved require not @has_seen(segment, now)
+
+  claim every id, draft in old @drafts.by_id {
+    (id.label == segment.label and (id.serial is none) == (segment.sent_at is none))
+      or @drafts.by_id.get(id) == draft
+  }
 
   claim every message in result { message.sender == segment.label.sender }
   claim @accounts_for(old self, result) and @gained(old self, old segment)
@@ -407,6 +435,17 @@ fn Joiner.accept(edit self, take segment: Segment, now: Int) -> List<Message> {
           or (earlier is some(draft) and draft.has(number))
       }
     }
+  }
+
+  // A message of one part with a sent time comes back whole at once.
+  claim if segment.label.total == 1 and segment.sent_at is not none {
+    result.size == 1
+      and result[0].reference == segment.label.reference
+      and result[0].total == 1
+      and result[0].began_at_ms == now
+      and result[0].sent_at_ms == segment.sent_at
+      and result[0].content is :whole(text)
+      and text == @alphabet.text_of(segment.label.coding, [segment.body])
   }
 
   // If another version was waiting, its message is returned, and this version is kept.
@@ -438,8 +477,13 @@ fn Joiner.accept(edit self, take segment: Segment, now: Int) -> List<Message> {
   }
 
   prove not draft.segments.has(segment)
+  prove draft.fits(segment, @settings.spread_ms) and is_sent_within(@settings.spread_ms, draft)
+  prove draft.began_at < until
+  prove every held in draft.segments { @accepted.until(held) is some(end) and draft.began_at < end }
   if segment.sent_at is none and @in_doubt.has(segment.label, now) { draft.doubt() }
   draft.add(segment, now)
+  prove is_sent_within(@settings.spread_ms, draft)
+  prove every held in draft.segments { @accepted.until(held) is some(end) and draft.began_at < end }
   if draft.is_complete() {
     if @history.has_rival(draft, @settings.spread_ms) { draft.doubt() }
     messages.push(@finish(draft))
@@ -459,7 +503,7 @@ fn Joiner.begin(edit self, segment: Segment, now: Int) -> Draft {
 }
 
 fn Joiner.finish(edit self, draft: Draft) -> Message {
-  proved require draft.is_complete()
+  proved require draft.is_complete(), is_sent_within(@settings.spread_ms, draft)
 
   claim reports(@alphabet, result, draft) and @returned == old @returned + [draft]
 
@@ -467,7 +511,7 @@ fn Joiner.finish(edit self, draft: Draft) -> Message {
   text = draft.text(@alphabet)
   if not draft.is_in_doubt { return message_of(draft, :whole(text)) }
 
-  if draft.sent is none {
+  if not draft.has_sent_times() {
     // If this is a mix, then the part that it displaced is still to come, and could spoil the next.
     @doubt(draft.label, draft.latest_at)
 
@@ -479,20 +523,22 @@ fn Joiner.finish(edit self, draft: Draft) -> Message {
 }
 
 fn Joiner.give_up(edit self, draft: Draft, cause: Cause, ended_at: Deadline) -> Message {
-  proved require not draft.is_complete()
+  proved require not draft.is_complete(), is_sent_within(@settings.spread_ms, draft)
 
   claim reports(@alphabet, result, draft) and @returned == old @returned + [draft]
   claim has_gaps(result) and ended_by(result, cause)
 
   @returned = proof_only(@returned + [draft])
-  if draft.sent is none { @doubt(draft.label, max(ended_at, draft.latest_at)) }
+  if not draft.has_sent_times() { @doubt(draft.label, max(ended_at, draft.latest_at)) }
   fragments = draft.fragments(@alphabet)
   incomplete = Incomplete { cause, gaps: draft.gaps(), fragments, guess: @guess(draft) }
   message_of(draft, :incomplete(incomplete))
 }
 
 fn Joiner.guess(self, draft: Draft) -> Text? {
-  if draft.sent is not none { return none }
+  claim if draft.has_sent_times() { result is none }
+
+  if draft.has_sent_times() { return none }
 
   var filled = copy draft
   gaps = draft.gaps()

@@ -449,12 +449,14 @@ test "memory stays level with sent times too, and is all freed" {
 
     limit = 2 * (settings.remember_ms + settings.wait_ms)
     expect joiner.held().all(count => count <= limit)
-    if now % 100 == 0 { expect joiner.history.size() <= 2 * limit }
+    if now % 100 == 0 {
+      expect joiner.history.parts.map((_, parts) => parts.size).sum() <= limit
+    }
   }
 
   for now in 6000..6500 { _ = joiner.expire(now) }
 
-  expect joiner.held() == [0, 0, 0, 0, 0] and joiner.history.size() == 0
+  expect joiner.held() == [0, 0, 0, 0, 0] and joiner.history.parts.is_empty()
 }
 
 test "the shortest and the longest waits work" {

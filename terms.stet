@@ -34,7 +34,7 @@ spec fn reports(alphabet: Alphabet, message: Message, draft: Draft) -> Bool {
       :doubtful(text) =>
         is_complete and draft.is_in_doubt and text == draft.text_of(alphabet, draft.segments)
       :incomplete(incomplete) => not is_complete
-        and (draft.sent is none or incomplete.guess is none)
+        and not (draft.has_sent_times() and incomplete.guess is not none)
         and (every number: u8 { incomplete.gaps.has(number) == draft.lacks(number) })
         and draft.is_cut_into(alphabet, incomplete.fragments)
     }

@@ -58,6 +58,8 @@ pub fn Draft.new(take label: Label, began_at: Int, serial: Int? = none) -> Draft
 
 pub fn Draft.id(self) -> DraftId { DraftId { label: @label, serial: @serial } }
 
+pub fn Draft.has_sent_times(self) -> Bool { @serial is not none }
+
 // The part belongs with this message, and was sent within the spread of every part in it.
 pub spec fn Draft.fits(self, segment: Segment, spread: Int) -> Bool {
   segment.label == @label

@@ -6,15 +6,12 @@ import ./draft { Draft, Label, Segment }
 import ./user_data { Body }
 
 // A part's sent time, number and body, which tell it from any other under its label.
-type Mark = (Int, u8, Body)
+pub type Mark = (Int, u8, Body)
 
 // Each part is kept with the time when its memory lapses.
-pub type History { parts: Map<Label, SortedMap<Mark, i128>> }
+pub type History { pub readonly parts: Map<Label, SortedMap<Mark, i128>> }
 
 pub fn History.new() -> History { History { parts: Map() } }
-
-// Counts the parts that take up memory, and their labels. It visits every label.
-pub fn History.size(self) -> Int { @parts.map((_, parts) => 1 + parts.size).sum() }
 
 // A part with no sent time is nobody's rival, and nor is a message of one part.
 fn mark_of(segment: Segment) -> Mark? {
@@ -37,6 +34,8 @@ pub fn History.forget(edit self, segment: Segment) {
 // Returns true if a part that isn't one of the draft's was sent within the spread of one that is,
 // and its memory hadn't lapsed when the draft began.
 pub fn History.has_rival(self, draft: Draft, spread: Int) -> Bool {
+  claim if result { draft.has_sent_times() and draft.label.total > 1 }
+
   some(sent) = draft.sent else return false
   own = draft.segments.filter_map(mark_of)
   start = own.first() else return false
