@@ -228,7 +228,6 @@ export fn Joiner.push(edit self, part: Part) -> Receipt fails Refusal {
   now = part.arrived_at_ms
   var messages = @expire(now)
   spec expired = messages
-  spec swept = self
 
   // With neither of these, there's no telling a retransmission from the same words sent twice.
   if place is none and part.sent_at_ms is none {
@@ -255,14 +254,15 @@ export fn Joiner.push(edit self, part: Part) -> Receipt fails Refusal {
 
   segment = Segment { label, sent_at: part.sent_at_ms, number: place?.number else 1, body }
   prove segment_of(part, parsed) == segment
-  prove every _, draft in @drafts.by_id { not @is_due(draft, now) }
+
+  // Expiring took just the drafts that were due, so the part meets what the claims say it does.
+  prove every id: DraftId { @waiting_at(id, now) == (old self).waiting_at(id, now) }
   prove @has_seen(segment, now) == (old self).has_seen(segment, now)
   prove every earlier: Draft? {
     if (old self).is_first_fit(earlier, segment, now) { @is_first_fit(earlier, segment, now) }
   }
 
-  prove every id: DraftId { @waiting_at(id, now) == (old self).waiting_at(id, now) }
-  prove @next_serial == old @next_serial
+  // Those drafts' messages stay in the receipt, whatever is added to it.
   prove every _, draft in old @drafts.by_id {
     if @is_due(draft, now) {
       any message in expired {
@@ -477,13 +477,13 @@ fn Joiner.accept(edit self, take segment: Segment, now: Int) -> List<Message> {
   }
 
   prove not draft.segments.has(segment)
-  prove draft.fits(segment, @settings.spread_ms) and is_sent_within(@settings.spread_ms, draft)
-  prove draft.began_at < until
-  prove every held in draft.segments { @accepted.until(held) is some(end) and draft.began_at < end }
   if segment.sent_at is none and @in_doubt.has(segment.label, now) { draft.doubt() }
   draft.add(segment, now)
+
+  // The part fitted and came in time, so the draft still meets the joiner's claims.
   prove is_sent_within(@settings.spread_ms, draft)
   prove every held in draft.segments { @accepted.until(held) is some(end) and draft.began_at < end }
+
   if draft.is_complete() {
     if @history.has_rival(draft, @settings.spread_ms) { draft.doubt() }
     messages.push(@finish(draft))

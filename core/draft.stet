@@ -240,8 +240,10 @@ proof fn run_is_slice(draft: Draft, start: Int, end: Int, fragment: Fragment) {
   run = draft.segments[start..end + 1]
   after = draft.segments[end + 1..]
 
-  // The numbers rise, so the filter drops what comes before the run, and keeps all of the run.
+  // The numbers rise, so the filter drops what comes before the run.
   prove before.filter(segment => fragment.covers(segment.number)) == []
+
+  // It keeps all of the run.
   prove run.filter(segment => fragment.covers(segment.number)) == run
 
   // It drops what comes after, too.
