@@ -1,10 +1,11 @@
 # Notes
 
 ## Open questions for the owner
-None.
+1. **Is it right that a foreign number doesn't match a Kenyan one with the same last nine digits?** The ticket on senders says to match on those digits alone. But +255712345678 (Tanzania) and +254712345678 (Kenya) are different people. Matching them would join one's payment to the other's, or drop it as a retransmission, and rule 1 forbids that. So they're kept apart, and a number with no country code is taken to be Kenyan.
+2. **Does any route drop a foreign number's country code, or put digits of its own before a number?** The first would make a foreign phone pass for a Kenyan one, and the second would keep a customer's parts apart. The gateway would have to mend such a number before it pushes the part.
 
 ## Rules that must always hold
-1. Parts from different senders are never joined.
+1. Parts from different senders are never joined. Numbers with different country codes are different senders.
 2. A message with a missing part is never delivered as complete.
 3. Conflicting versions of a part are never silently overwritten.
 4. A character split across parts comes out whole.
@@ -13,8 +14,17 @@ None.
 7. No message holds two parts that were sent more than the spread apart.
 8. Suppose each message's parts have sent times within the spread of each other, and further than that from every other message's on its reference. Then no mix ever comes back, and, while the clock runs forward, a message whose parts all arrive within one wait comes back whole, however alike the messages are.
 9. Parts with a sent time and parts without never join, end each other's messages, count as each other's copies or put each other in doubt.
+10. However a customer's number is written from part to part, the answers are the same, except for the form of the sender that a message gives.
+11. A sender that isn't a phone number, such as a name or a short code, only matches the very same bytes.
 
 ## Other rules
+### For senders
+- A sender is a phone number if it's nine or more of the digits 0 to 9, with or without one + in front, and nothing else.
+- Phone numbers match on their last nine digits, if all that comes before those is a +, zeros, and 254 or 2540, in that order and each optional.
+- Any other phone number is foreign, and matches on all its digits after any leading zeros.
+- The match counts wherever senders are compared: in joining, conflicts, retransmissions, doubts and guesses, with sent times and without.
+- A message gives its sender exactly as it was written on the first of its parts to be pushed. A part that was dropped or refused isn't one of its parts.
+
 ### For every part
 - A part is the standard's own (3GPP TS 23.040): the length byte TP-UDL and then the user data, with the sender, the times, TP-DCS and TP-UDHI passed beside it. A gateway with a frame of its own takes that off first.
 - Parts belong together only if their sender, reference, reference width (8 or 16 bits), total and coding (seven-bit or sixteen-bit) all match. Each part may name its own national tables. A part with another total or coding doesn't end the message that's waiting on its reference.
