@@ -11,6 +11,7 @@ import ./core/draft { Draft, DraftId, Fragment, Label, Segment, are_sent_within 
 import ./core/drafts { Drafts }
 import ./core/history { History }
 import ./core/recent { Recent }
+import ./core/senders { key_of }
 import ./core/times { Deadline, SteadyClock, end_of_time, is_within }
 import ./core/user_data { Body, Place, Refusal, UserData }
 
@@ -32,7 +33,7 @@ pub type BadSetup =
 
 // A part as the carrier delivered it. The library copies what it keeps.
 pub data Part {
-  sender: [u8],        // Senders are compared byte for byte.
+  sender: [u8],        // A phone number matches its other forms, and any other sender just itself.
   arrived_at_ms: Int,  // This can be by any clock, so long as every call uses the same one.
   coding_scheme: u8,   // TP-DCS.
   has_header: Bool,    // TP-UDHI.
@@ -67,7 +68,7 @@ pub type Content =
   | incomplete(Incomplete)
 
 pub data Message {
-  sender: List<u8>,
+  sender: List<u8>,  // As it was written on the first of its parts to be pushed.
   reference: u16?,   // A message that was sent in one piece has none.
   total: u8,         // How many parts it was sent in.
   began_at_ms: Int,  // When the first of them to be pushed arrived.
@@ -154,13 +155,16 @@ export fn Joiner.push(edit self, part: Part) -> Receipt fails Refusal {
   // A part never adds to or ends another sender's message, unless that was due to expire. The same
   // goes for a message with sent times if the part has none, and the other way round.
   claim every id, draft in old @drafts.by_id {
-    (id.label.sender == part.sender and (id.serial is none) == (part.sent_at_ms is none))
+    (key_of(draft.sender) == key_of(part.sender)
+        and (id.serial is none) == (part.sent_at_ms is none))
       or @deadline(draft.began_at) <= part.arrived_at_ms
       or @drafts.by_id.get(id) == draft
   }
 
   claim if succeeds {
-    every message in result.messages { has_gaps(message) or message.sender == part.sender }
+    every message in result.messages {
+      has_gaps(message) or key_of(message.sender) == key_of(part.sender)
+    }
   }
 
   // A part that isn't dropped joins the first message that it fits or begins one, and so is in one
@@ -170,7 +174,7 @@ export fn Joiner.push(edit self, part: Part) -> Receipt fails Refusal {
       and @gained(old self, segment)
       and every earlier: Draft? {
         if (old self).is_first_fit(earlier, segment, arrival) {
-          @placed(old self, segment, arrival, earlier, result.messages)
+          @placed(old self, segment, part.sender, arrival, earlier, result.messages)
         }
       }
   }
@@ -245,7 +249,7 @@ export fn Joiner.push(edit self, part: Part) -> Receipt fails Refusal {
   }
 
   label = Label {
-    sender: part.sender,
+    sender_key: key_of(part.sender),
     reference: place?.reference,
     is_wide: place?.is_wide else false,
     total: place?.total else 1,
@@ -272,7 +276,12 @@ export fn Joiner.push(edit self, part: Part) -> Receipt fails Refusal {
   }
 
   is_retransmission = @is_retransmission(segment, now)
-  if is_retransmission { @set_aside(segment, now) } else { messages.append(@accept(segment, now)) }
+  if is_retransmission {
+    @set_aside(segment, now)
+  } else {
+    messages.append(@accept(segment, part.sender, now))
+  }
+
   prove expired.is_prefix_of(messages)
   Receipt { is_retransmission, messages }
 }
@@ -403,7 +412,8 @@ fn reason_to_end(draft: Draft, number: u8, now: Int, wait: Int) -> Cause? {
   if draft.has(number) { :conflict(number) } else { none }
 }
 
-fn Joiner.accept(edit self, take segment: Segment, now: Int) -> List<Message> {
+fn Joiner.accept(edit self, take segment: Segment, sender: [u8], now: Int) -> List<Message> {
+  proved require key_of(sender) == segment.label.sender_key
   proved require every _, draft in @drafts.by_id { not @is_due(draft, now) }
   proved require not @has_seen(segment, now)
 
@@ -412,11 +422,11 @@ fn Joiner.accept(edit self, take segment: Segment, now: Int) -> List<Message> {
       or @drafts.by_id.get(id) == draft
   }
 
-  claim every message in result { message.sender == segment.label.sender }
+  claim every message in result { key_of(message.sender) == segment.label.sender_key }
   claim @accounts_for(old self, result) and @gained(old self, old segment)
   claim every earlier: Draft? {
     if (old self).is_first_fit(earlier, old segment, now) {
-      @placed(old self, old segment, now, earlier, result)
+      @placed(old self, old segment, sender, now, earlier, result)
     }
   }
 
@@ -440,6 +450,7 @@ fn Joiner.accept(edit self, take segment: Segment, now: Int) -> List<Message> {
   // A message of one part with a sent time comes back whole at once.
   claim if segment.label.total == 1 and segment.sent_at is not none {
     result.size == 1
+      and result[0].sender == sender
       and result[0].reference == segment.label.reference
       and result[0].total == 1
       and result[0].began_at_ms == now
@@ -471,7 +482,7 @@ fn Joiner.accept(edit self, take segment: Segment, now: Int) -> List<Message> {
   until = i128(now) + @settings.remember_ms
   @accepted.put(segment, (), until)
   @history.remember(segment, until)
-  var draft = found else @begin(segment, now)
+  var draft = found else @begin(segment, sender, now)
   prove every held: Segment {
     @copies_of(held) + (if draft.segments.has(held) { 1 } else { 0 }) == (old self).copies_of(held)
   }
@@ -495,8 +506,11 @@ fn Joiner.accept(edit self, take segment: Segment, now: Int) -> List<Message> {
 }
 
 // Returns an empty draft for this part.
-fn Joiner.begin(edit self, segment: Segment, now: Int) -> Draft {
-  draft = Draft(segment.label, now, if segment.sent_at is none { none } else { @next_serial })
+fn Joiner.begin(edit self, segment: Segment, sender: [u8], now: Int) -> Draft {
+  proved require key_of(sender) == segment.label.sender_key
+
+  draft =
+    Draft(segment.label, sender, now, if segment.sent_at is none { none } else { @next_serial })
   @next_serial += 1
   @timers.push(Timer { began_at: now, id: draft.id() }, is_earlier)
   draft
@@ -571,7 +585,7 @@ fn Joiner.cut_endless_doubt(edit self, label: Label, now: Int) {
 
 fn message_of(draft: Draft, take content: Content) -> Message {
   Message {
-    sender: draft.label.sender,
+    sender: draft.sender,
     reference: draft.label.reference,
     total: draft.label.total,
     began_at_ms: draft.began_at,

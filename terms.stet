@@ -23,7 +23,7 @@ spec fn is_sent_within(spread: Int, draft: Draft) -> Bool {
 // The message tells the truth about the draft. This leaves out its cause, and the text of a guess.
 spec fn reports(alphabet: Alphabet, message: Message, draft: Draft) -> Bool {
   is_complete = every number: u8 { not draft.lacks(number) }
-  message.sender == draft.label.sender
+  message.sender == draft.sender
     and message.reference == draft.label.reference
     and message.total == draft.label.total
     and message.began_at_ms == draft.began_at
@@ -104,16 +104,17 @@ spec fn Joiner.gave_up(self, before: Joiner, messages: [Message], now: Int, caus
     and is_oldest_first(messages)
 }
 
-// A part is known by its sender, its sent time and all that its header says. It isn't known again
-// if it has neither a reference nor a sent time.
+// A part is known by its sender's key, its sent time and all that its header says. It isn't known
+// again if it has neither a reference nor a sent time.
 spec fn segment_of(part: Part, parsed: UserData) -> Segment? {
   UserData { coding, place, body } = parsed
+  sender_key = key_of(part.sender)
   some(Place { reference, is_wide, total, number }) = place else {
-    label = Label { sender: part.sender, reference: none, is_wide: false, total: 1, coding }
+    label = Label { sender_key, reference: none, is_wide: false, total: 1, coding }
     return Segment { label, sent_at: try part.sent_at_ms, number: 1, body }
   }
 
-  label = Label { sender: part.sender, reference, is_wide, total, coding }
+  label = Label { sender_key, reference, is_wide, total, coding }
   Segment { label, sent_at: part.sent_at_ms, number, body }
 }
 
@@ -144,11 +145,13 @@ spec fn Joiner.next_id(self, segment: Segment) -> DraftId {
 // The part was added to `earlier`, the draft that it went to, if there's room and time for it
 // there. Otherwise it began a new draft, and `earlier` is among the messages, with the reason.
 // Either way, no other draft is disturbed, and a part with no sent time that comes while its
-// reference is in doubt puts its draft in doubt.
+// reference is in doubt puts its draft in doubt. Only a new draft takes the part's form of
+// `sender`.
 spec fn Joiner.placed(
   self,
   start: Joiner,
   segment: Segment,
+  sender: [u8],
   now: Int,
   earlier: Draft?,
   messages: [Message],
@@ -183,12 +186,14 @@ spec fn Joiner.placed(
   }
 
   if joined is some(before) {
-    return draft.began_at == before.began_at and every held: Segment {
-      draft.segments.has(held) == (before.segments.has(held) or held == segment)
-    }
+    return draft.sender == before.sender
+      and draft.began_at == before.began_at
+      and every held: Segment {
+        draft.segments.has(held) == (before.segments.has(held) or held == segment)
+      }
   }
 
-  is_new = draft.began_at == now and draft.segments == [segment]
+  is_new = draft.sender == sender and draft.began_at == now and draft.segments == [segment]
   some(before) = earlier else return is_new
 
   cause = if is_in_time { Cause.conflict(segment.number) } else { :expired }

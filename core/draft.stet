@@ -1,12 +1,13 @@
 // A long message whose parts are still arriving.
 
 import ./alphabet { Alphabet }
+import ./senders { key_of }
 import ./times { Span }
 import ./user_data { Body, Coding }
 
 // What all the parts of one message have in common. A short message with a sent time is handled as
 // one of one part, with no reference, so that its copies are dropped too.
-pub data Label { sender: List<u8>, reference: u16?, is_wide: Bool, total: u8, coding: Coding }
+pub data Label { sender_key: List<u8>, reference: u16?, is_wide: Bool, total: u8, coding: Coding }
 
 // One part of a long message. A retransmission equals the original.
 pub data Segment { label: Label, sent_at: Int? = none, number: u8, body: Body }
@@ -21,6 +22,7 @@ pub data Fragment { first: u8, last: u8, text: Text }
 
 pub type Draft {
   pub readonly label: Label,
+  pub readonly sender: List<u8>,  // As it was written on the first part to be pushed.
   pub readonly serial: Int?,
   pub readonly began_at: Int,
   pub readonly latest_at: Int,     // Time may step back, so this needn't be the last part's stamp.
@@ -30,6 +32,7 @@ pub type Draft {
 }
   // Parts from different senders are never joined.
   claim every segment in @segments { segment.label == @label }
+  claim key_of(@sender) == @label.sender_key
   // Nor are parts with a sent time and parts without.
   claim every segment in @segments { (segment.sent_at is none) == (@serial is none) }
   claim every segment in @segments {
@@ -44,9 +47,12 @@ pub type Draft {
     @segments[i].number < @segments[j].number
   }
 
-pub fn Draft.new(take label: Label, began_at: Int, serial: Int? = none) -> Draft {
+pub fn Draft.new(take label: Label, sender: [u8], began_at: Int, serial: Int? = none) -> Draft {
+  proved require key_of(sender) == label.sender_key
+
   Draft {
     label,
+    sender,
     serial,
     began_at,
     latest_at: began_at,
