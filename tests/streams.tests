@@ -8,16 +8,17 @@ import ../joiner { Joiner, Message, Part, Receipt, Settings }
 const wait = 6
 const remember = 15
 const spread = 3
+const customer = "+254712345678"
 
-// What the parts of one message have in common.
+// What the parts of one message have in common. A phone is named by its number in full, with a +.
 data Thread { sender: Text, reference: u16, is_wide: Bool, total: u8, is_sixteen_bit: Bool }
 
 // As much of a thread as a returned message shows.
 fn Thread.head(self) -> Text { "{@sender} {@reference} {@total}" }
 fn Thread.name(self) -> Text { "{@head()} {@is_wide} {@is_sixteen_bit}" }
 
-// A part whose text names all its other fields, apart from the times. Turkish shows in one letter,
-// which has the same septet in either language.
+// A part whose text names all its other fields, apart from the times and the route. Turkish shows
+// in one letter, which has the same septet in either language.
 data Sent {
   at: Int,
   thread: Thread,
@@ -25,6 +26,19 @@ data Sent {
   version: Int,
   is_turkish: Bool = false,
   sent_at: Int? = none,
+  route: Int = 0,
+}
+
+const routes = 5
+
+// The sender as this part's route writes it. A foreign number always has its country code.
+fn Sent.written(self) -> Text {
+  if @thread.sender.strip_prefix("+254") is some(national) {
+    return ["+254", "254", "0", "", "00254"][@route] + national
+  }
+
+  digits = @thread.sender.strip_prefix("+") else return @thread.sender
+  ["+", "", "00"][@route % 3] + digits
 }
 
 fn Sent.name(self) -> Text { "<{@thread.name()} {@number} v{@version}" }
@@ -49,7 +63,8 @@ fn new_joiner(remember_ms: Int = remember, spread_ms: Int = spread) -> Joiner {
 fn push(edit target: Joiner, sent: Sent) -> Receipt { push_codes(edit target, sent, sent.codes()) }
 
 fn push_codes(edit target: Joiner, sent: Sent, codes: [u8]) -> Receipt {
-  Thread { sender, reference, is_wide, total, is_sixteen_bit } = sent.thread
+  Thread { sender: _, reference, is_wide, total, is_sixteen_bit } = sent.thread
+  sender = sent.written()
   [high, low] = reference.be_bytes()
   var elements: List<u8> = if is_wide { [8, 4, high, low] } else { [0, 3, low] }
   elements.extend([total, sent.number])
@@ -80,8 +95,14 @@ fn any_thread(edit rng: random.Rng, sender: Str) -> Thread {
 // Returns a thread that's easy to mistake for `thread`.
 fn neighbor(edit rng: random.Rng, thread: Thread) -> Thread {
   bit = u16(1 << rng.below(if thread.is_wide { 16 } else { 8 }))
+  lookalikes = if thread.sender == customer {
+    ["+255712345678", "+254112345678"]
+  } else {
+    ["Ann", "anna"]
+  }
+
   match rng.below(5) {
-    0 => Thread { ..thread, sender: if rng.below(2) == 0 { "Ann" } else { "anna" } }
+    0 => Thread { ..thread, sender: lookalikes[rng.below(2)] }
     1 => Thread { ..thread, total: thread.total % 3 + 1 }
     2 => Thread { ..thread, is_sixteen_bit: not thread.is_sixteen_bit }
     3 if thread.reference < 256 => Thread { ..thread, is_wide: not thread.is_wide }
@@ -90,8 +111,8 @@ fn neighbor(edit rng: random.Rng, thread: Thread) -> Thread {
 }
 
 // A stream has few threads, and each has few versions, so that parts often collide.
-fn any_threads(edit rng: random.Rng) -> List<Thread> {
-  first = any_thread(edit rng, "ann")
+fn any_threads(edit rng: random.Rng, sender: Str = "ann") -> List<Thread> {
+  first = any_thread(edit rng, sender)
   var threads: List<Thread> = [first, first]
   for _ in 0..1 + rng.below(5) { threads.push(neighbor(edit rng, first)) }
 
@@ -101,7 +122,8 @@ fn any_threads(edit rng: random.Rng) -> List<Thread> {
 fn any_part(edit rng: random.Rng, threads: [Thread], at: Int) -> Sent {
   thread = threads[rng.below(threads.size)]
   number = u8(1 + rng.below(thread.total))
-  Sent { at, thread, number, version: rng.below(3), is_turkish: rng.below(6) == 0 }
+  route = rng.below(routes)
+  Sent { at, thread, number, version: rng.below(3), is_turkish: rng.below(6) == 0, route }
 }
 
 fn shown(sent_at: Int?) -> Text { sent_at.map(at => " sent {at}") else "" }
@@ -157,7 +179,8 @@ fn Model.has_rival(self, parts: [Sent]) -> Bool {
 fn Model.end(edit self, position: Int, cause: Str, now: Int) {
   Waiting { parts, is_in_doubt } = @waiting.remove(position)
   first = parts[0]
-  head = "{first.thread.head()} {first.at}" + shown(parts.filter_map(part => part.sent_at).min())
+  head = "{first.written()} {first.thread.reference} {first.thread.total} {first.at}"
+    + shown(parts.filter_map(part => part.sent_at).min())
   gaps = [1, 2, 3].filter(n => n <= first.thread.total and not parts.any(part => part.number == n))
   if first.sent_at is none and (is_in_doubt or not gaps.is_empty()) {
     for at in [now] + parts.map(part => part.at) { @troubles.push((first.thread, at)) }
@@ -275,7 +298,7 @@ test "the joiner agrees with a plain model, while time steps back or briefly lea
     model: Model { remember_ms, spread_ms },
   }
 
-  threads = any_threads(edit rng)
+  threads = any_threads(edit rng, each("ann", customer))
   pace = 2 + rng.below(4)
   burst = 1 + rng.below(1 + timed_parts)
   largest_step_back = [0, 1, wait, wait][rng.below(4)]
@@ -346,6 +369,40 @@ test "whatever the clock does, each accepted part comes back once, in its own pl
   }
 
   expect returned.sorted() == accepted.sorted() and real.waiting() == 0
+}
+
+// The model can't follow a clock as wild as this, and leaves the order of ties open.
+test "whatever the clock does, routes only change the form of a message's sender" (seed: u64) {
+  var rng = random.new(seed), direct = new_joiner(), routed = new_joiner(), now = 0
+  timed_parts = each(0, 3)  // How many parts in 4 have a sent time.
+  threads = any_threads(edit rng, customer)
+  for _ in 0..120 {
+    now += rng.below(7) - 2
+    at = match rng.below(40) {
+      0 => Int.min_value()
+      1 => Int.max_value()
+      else => now
+    }
+
+    if rng.below(40) == 0 { expect_same_but_for_form(routed.flush(), direct.flush()) }
+
+    sent_at = if rng.below(4) < timed_parts { some(rng.below(4 * spread)) } else { none }
+    sent = Sent { ..any_part(edit rng, threads, at), sent_at }
+    receipt = push(edit routed, sent)
+    expected = push(edit direct, Sent { ..sent, route: 0 })
+    expect receipt.is_retransmission == expected.is_retransmission
+    expect_same_but_for_form(receipt.messages, expected.messages)
+  }
+
+  expect_same_but_for_form(routed.flush(), direct.flush())
+}
+
+fn expect_same_but_for_form(messages: [Message], expected: [Message]) {
+  expect messages.size == expected.size
+  for i, message in messages {
+    expect Message { ..message, sender: expected[i].sender } == expected[i]
+    expect message.sender.last_items(9) == expected[i].sender.last_items(9)
+  }
 }
 
 // Puts a character across each cut between parts: an escape and its septet, or a surrogate pair
