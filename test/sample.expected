@@ -13,6 +13,9 @@ line 39: dropped as a retransmission
 254700000004 #7: whole "Tuma 9000 kwa Ali", sent at 20001
 254700000001: whole "Salio", sent at 9223372036854775807
 line 44: dropped as a retransmission
+0712345678 #7: whole "Tuma 100 kwa Ali"
+line 50: dropped as a retransmission
 254700000001 #7: flushed, missing 2, 1-1 "Tuma Ksh 2", may be "Tuma Ksh 200 kwa Wanjiku"
 254700000001 #8: flushed, missing 1, 2-2 "leo"
 254700000004 #7: flushed, missing 2, 1-1 "Tuma 5 ", sent at -20001
++255712345678 #7: flushed, missing 1, 2-2 "kwa Ali"

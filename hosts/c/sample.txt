@@ -42,3 +42,9 @@
 # With a sent time, a short message can be seen to be a retransmission too.
 78000 254700000001 00 0 05d3303bfd06 9223372036854775807
 78100 254700000001 00 0 05d3303bfd06 9223372036854775807
+
+# One customer's parts take three routes, and a phone abroad has the same last nine digits.
+79000 0712345678 00 1 10050003070201a8f576181483c140
+79100 +255712345678 00 1 0e050003070202d6f73028c84e03
+79200 +254712345678 00 1 0e050003070202d6f73028c84e03
+79300 712345678 00 1 10050003070201a8f576181483c140
