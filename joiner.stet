@@ -482,6 +482,10 @@ fn Joiner.accept(edit self, take segment: Segment, sender: [u8], now: Int) -> Li
   until = i128(now) + @settings.remember_ms
   @accepted.put(segment, (), until)
   @history.remember(segment, until)
+  prove every _, other in @drafts.by_id {
+    every held in other.segments { @accepted.until(held) is some(end) and other.began_at < end }
+  }
+
   var draft = found else @begin(segment, sender, now)
   prove every held: Segment {
     @copies_of(held) + (if draft.segments.has(held) { 1 } else { 0 }) == (old self).copies_of(held)

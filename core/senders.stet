@@ -17,3 +17,49 @@ pub fn key_of(sender: [u8]) -> [u8] {
 
 // Some write the 0 of the local form after the country code.
 fn is_kenyan(prefix: [u8]) -> Bool { prefix.is_empty() or prefix == "254" or prefix == "2540" }
+
+spec fn are_digits(bytes: [u8]) -> Bool {
+  every byte in bytes { '0' <= byte <= '9' }
+}
+
+spec fn is_phone_number(sender: [u8]) -> Bool {
+  (sender.size >= 9 and are_digits(sender))
+    or (sender.size >= 10 and sender[0] == '+' and are_digits(sender[1..]))
+}
+
+// A number in full has a + and a country code, and no 0 after Kenya's.
+spec fn is_in_full(sender: [u8]) -> Bool {
+  is_phone_number(sender)
+    and sender.size > 10
+    and sender[0] == '+'
+    and sender[1] != '0'
+    and sender[..sender.size - 9] != "+2540"
+}
+
+// A customer is known by the same nine digits on each of the four routes.
+pub proof fn forms_match(sender: [u8], prefix: [u8], national: [u8]) {
+  require sender == prefix + national, national.size == 9, are_digits(national)
+  require prefix == "+254" or prefix == "254" or prefix == "0" or prefix.size == 0
+
+  claim key_of(sender) == national
+}
+
+// Nobody else can pass for a name or a short code, and it can't pass for a phone.
+pub proof fn names_match_only_themselves(name: [u8], other: [u8]) {
+  require not is_phone_number(name)
+
+  claim (key_of(name) == key_of(other)) == (name == other)
+}
+
+pub proof fn the_last_nine_digits_count(a: [u8], b: [u8]) {
+  require is_phone_number(a), is_phone_number(b), key_of(a) == key_of(b)
+
+  claim a[a.size - 9..] == b[b.size - 9..]
+}
+
+// One phone is never taken for another, in any country.
+pub proof fn numbers_in_full_match_only_themselves(a: [u8], b: [u8]) {
+  require is_in_full(a), is_in_full(b), key_of(a) == key_of(b)
+
+  claim a == b
+}
