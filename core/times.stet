@@ -53,3 +53,43 @@ pub fn SteadyClock.follow(edit self, now: Int) -> Int {
 
   min(now, @believed)
 }
+
+// A call's time, and whether it came from the true clock, which `follow` can't tell.
+pub data Stamp { at: Int, is_true: Bool }
+
+// Whatever came before, take a true time that no call has given yet, and then any stamps. The time
+// that's believed never passes the latest true one, unless a stamp that's far ahead is followed by
+// another a whole span later, before the true time has changed. Nothing calls this.
+pub fn bad_stamps_are_not_believed(
+  span: Int,
+  before: [Int],
+  first: Int,
+  stamps: [Stamp],
+) -> ProofOnly<Bool> {
+  proved require span > 0, first > Int.min_value(), not before.has(first)
+
+  claim result
+
+  var clock = SteadyClock(span)
+  for at in before { _ = clock.follow(at) }
+
+  _ = clock.follow(first)
+  var last = first, latest = first
+  var ahead: Int? = none  // The earliest that was far ahead, since the true time changed.
+  for stamp in stamps {
+    lead = i128(stamp.at) - latest
+    if lead > span and not stamp.is_true {
+      if ahead is some(earliest) and i128(stamp.at) - earliest >= span { return proof_only(true) }
+      ahead = min(stamp.at, ahead else stamp.at)
+    } else if lead >= -span {
+      // The true clock may step this far, so a stamp that's only a little out counts as true.
+      if stamp.at != last { ahead = none }
+      last = stamp.at
+      latest = max(latest, last)
+    }
+
+    if clock.follow(stamp.at) > latest { return proof_only(false) }
+  }
+
+  proof_only(true)
+}

@@ -325,6 +325,53 @@ test "the joiner agrees with a plain model, while time steps back or briefly lea
   }
 }
 
+// Gives a bad stamp to `expire`, or to a stranger's message of one part, whose words are new.
+fn Pair.stamp(edit self, edit rng: random.Rng, at: Int) {
+  if rng.below(2) == 0 { return @expire(at) }
+
+  thread = Thread { sender: "MPESA", reference: 0, is_wide: false, total: 1, is_sixteen_bit: false }
+  @push(Sent { at, thread, number: 1, version: @model.accepted.size })
+}
+
+// Returns a time that's more than a wait ahead of `clock`, and often near an earlier such time.
+fn any_time_ahead(edit rng: random.Rng, clock: Int) -> Int {
+  [clock + wait + 1, 1_000_000, 2_000_000][rng.below(3)] + rng.below(4 * wait)
+}
+
+// Each spell begins with stamps that may fool the joiner, when it has nothing to lose. The bad
+// stamps after those are the ones that README.md says are survived.
+test "bad stamps make nothing be forgotten, whatever ones came before" (seed: u64) {
+  var rng = random.new(seed), clock = 0
+  timed_parts = each(0, 2)  // How many parts in 4 have a sent time.
+  remember_ms = [wait, remember][rng.below(2)]
+  var pair = Pair { real: new_joiner(remember_ms), model: Model { remember_ms } }
+  threads = any_threads(edit rng)
+  for _ in 0..3 {
+    for _ in 0..rng.below(6) { pair.stamp(edit rng, any_time_ahead(edit rng, clock)) }
+
+    var last = clock, ahead = any_time_ahead(edit rng, clock)
+    for step in 0..30 {
+      now = if step == 0 { clock } else { clock + rng.below(2 * wait) - wait }
+      clock = max(clock, now)
+      if now != last { ahead = any_time_ahead(edit rng, clock) }
+      last = now
+
+      sent_at = if rng.below(4) < timed_parts { some(rng.below(4 * spread)) } else { none }
+      pair.push(Sent { ..any_part(edit rng, threads, now), sent_at })
+      for _ in 0..rng.below(4) {
+        pair.stamp(edit rng, match rng.below(8) {
+          0 => -1000
+          1 => clock - wait - 1 - rng.below(100)
+          else => ahead + rng.below(wait)
+        })
+      }
+    }
+
+    pair.flush()
+    clock += remember + 6 * wait  // All has lapsed by then, and no stamp has given that time.
+  }
+}
+
 test "whatever the clock does, each accepted part comes back once, in its own place" (seed: u64) {
   var rng = random.new(seed), real = new_joiner(), now = 0
   var accepted = List<Text>(), messages = List<Message>()
