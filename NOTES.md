@@ -3,6 +3,7 @@
 ## Open questions for the owner
 1. **Is it right that a foreign number doesn't match a Kenyan one with the same last nine digits?** The ticket on senders says to match on those digits alone. But +255712345678 (Tanzania) and +254712345678 (Kenya) are different people. Matching them would join one's payment to the other's, or drop it as a retransmission, and rule 1 forbids that. So they're kept apart, and a number with no country code is taken to be Kenyan.
 2. **Does any route drop a foreign number's country code, or put digits of its own before a number?** The first would make a foreign phone pass for a Kenyan one, and the second would keep a customer's parts apart. The gateway would have to mend such a number before it pushes the part.
+3. **Can the gateway keep giving different stamps that are far in the past, as it would if one route stamped in seconds?** Those look just like the true clock running among stamps from the future, which has to be survived. Rule 5 comes first, so memory may grow for as long as they come less than two waits apart. One stamp that's stuck, such as 0, does no such harm.
 
 ## Rules that must always hold
 1. Parts from different senders are never joined. Numbers with different country codes are different senders.
@@ -16,6 +17,8 @@
 9. Parts with a sent time and parts without never join, end each other's messages, count as each other's copies or put each other in doubt.
 10. However a customer's number is written from part to part, the answers are the same, except for the form of the sender that a message gives.
 11. A sender that isn't a phone number, such as a name or a short code, only matches the very same bytes.
+12. Bad stamps that README.md says are survived never make a payment come twice or a doubt be lost.
+13. Memory stays level under a steady stream, after bad stamps too.
 
 ## Other rules
 ### For senders
@@ -32,7 +35,9 @@
 - A retransmission has the same number, codes, tables and sent time (or lack of one) as a part that it could belong with, and that was accepted less than `remember_ms` ago or is still waiting. Copies don't extend that time, and rule 5 holds only within it.
 - Waiting, expiry, flushing and memory go by arrival times alone.
 - Arrival times may step back. A call that's stamped up to one wait before the latest so far finds nothing forgotten early. A part that's stamped a whole wait before its message began ends that message as expired, and begins another.
-- A time far in the future expires every waiting message. It makes nothing be forgotten, unless another comes that's a whole wait later still, before the true clock has moved on.
+- A time far in the future expires every waiting message, but things are only forgotten by a time that's believed.
+- Each stamp is believed at once, however early, unless it's more than a wait ahead of the last that was. Such a leap is only believed if a stamp comes that's a whole wait later still, before any other is believed.
+- A stuck stamp changes nothing in what's believed. That's a repeat of the last one believed, or of the last that fell back by more than a wait, unless the clock has gone on from there.
 - A part that's stamped far in the future waits until then, unless a flush or another part that goes to its message ends it, and its copies are dropped until then too.
 - A part is refused if its length is wrong, its header is damaged, its number is impossible, its sender is empty, it's binary or compressed, or it names a table that wasn't supplied. A refused part leaves a gap.
 - Header elements other than references and language shifts are ignored, and if one is repeated, the last counts. Reserved coding schemes are read as seven-bit text.

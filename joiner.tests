@@ -432,6 +432,30 @@ test "memory stays level under a steady stream, and is all freed once that stops
   expect joiner.held() == [0, 0, 0, 0, 0]
 }
 
+test "memory stays level after bad stamps, and while they keep coming" {
+  // These offsets from the true clock come again after each period.
+  (period, offsets) = each<(Int, List<Int>)>(
+    (5000, [1_000_000, 1_000_100]),
+    (5000, [-1_000_000, -999_900]),
+    (1, [1_000_000]),
+    (2 * settings.wait_ms, [-1_000_000]),
+  )
+
+  var joiner = new_joiner()
+  for now in 0..5000 {
+    for _ in 0..2 { _ = joiner.send(now, 1, "a", sender: "{now}") }
+    if now % period == 0 {
+      for offset in offsets { _ = joiner.expire(now + offset) }
+    }
+
+    expect joiner.held().all(count => count <= 2 * (settings.remember_ms + settings.wait_ms))
+  }
+
+  for now in 6000..6500 { _ = joiner.expire(now) }
+
+  expect joiner.held() == [0, 0, 0, 0, 0]
+}
+
 test "memory stays level with sent times too, and is all freed" {
   (senders, pace) = each((1, 0), (1, 1), (1, 100), (5000, 1))
   var joiner = Joiner(Settings { ..settings, spread_ms: 10 }, sample_tables())

@@ -23,20 +23,37 @@ pub fn Span.widened(self, margin: Int) -> Span {
   Span { earliest: @earliest.saturating_sub(margin), latest: @latest.saturating_add(margin) }
 }
 
-// Follows the gateway's clock, but doesn't take a leap of more than `span` at its word until the
-// clock has run on from there for as long again. So it's unmoved by a few bad stamps.
-pub type SteadyClock { span: Int, believed: Int, leap: Leap? }
+// Follows the gateway's clock. It believes each stamp at once, however early, except for a leap of
+// more than `span` ahead. That's only believed if the clock runs on from it for as long again,
+// before any other stamp is believed. A stamp that's stuck is ignored.
+pub type SteadyClock {
+  span: Int,
+  believed: Int,
+  leap: Leap?,
+  // The last stamp that fell back by more than `span`, unless the clock has gone on from there.
+  fell_to: Int?,
+}
+  claim @span > 0
+  claim if @fell_to is some(low) { low <= @believed }
+  claim if @leap is some(leap) {
+    @believed + @span < leap.earliest <= leap.last < leap.earliest + @span
+  }
 
 // The earliest and the last of the times that are too far ahead to be believed yet.
 data Leap { earliest: Int, last: Int }
 
 pub fn SteadyClock.new(span: Int) -> SteadyClock {
-  SteadyClock { span, believed: Int.min_value(), leap: none }
+  proved require span > 0
+
+  SteadyClock { span, believed: Int.min_value(), leap: none, fell_to: none }
 }
 
 // Takes a call's time, and returns as much of it as can be believed.
 pub fn SteadyClock.follow(edit self, now: Int) -> Int {
   claim result <= now
+
+  // If a stuck stamp counted each time, no leap away from it would last, and nothing be freed.
+  if now == @believed or now == @fell_to { return now }
 
   // That bears out the leap, but not `now`, which may be a leap of its own.
   if @leap is some(leap) and i128(now) - leap.earliest >= @span {
@@ -46,12 +63,18 @@ pub fn SteadyClock.follow(edit self, now: Int) -> Int {
 
   if i128(now) - @believed > @span {
     @leap = Leap { earliest: min(now, @leap?.earliest else now), last: now }
-  } else if now > @believed {
-    @believed = now
-    @leap = none
+    return @believed
   }
 
-  min(now, @believed)
+  if i128(@believed) - now > @span {
+    @fell_to = now
+  } else if @fell_to is some(low) and i128(now) - low <= @span {
+    @fell_to = none
+  }
+
+  @believed = now
+  @leap = none
+  now
 }
 
 // A call's time, and whether it came from the true clock, which `follow` can't tell.
@@ -71,12 +94,30 @@ pub fn bad_stamps_are_not_believed(
   claim result
 
   var clock = SteadyClock(span)
-  for at in before { _ = clock.follow(at) }
+  for at in before {
+    invariant clock.span == span
+    invariant clock.believed != first and clock.fell_to != first and clock.leap?.last != first
+
+    _ = clock.follow(at)
+  }
 
   _ = clock.follow(first)
   var last = first, latest = first
   var ahead: Int? = none  // The earliest that was far ahead, since the true time changed.
   for stamp in stamps {
+    invariant clock.span == span and latest - span <= last <= latest
+
+    // So the true clock is never taken for a stuck stamp, once its time has changed.
+    invariant clock.believed == last or clock.believed < latest - span
+    invariant if clock.fell_to is some(low) { low == last or low < latest - span }
+
+    // A leap that a bad stamp could bear out doesn't end in one that's far ahead.
+    invariant if clock.leap is some(leap) {
+      leap.last == last
+        or leap.last < latest - span
+        or (ahead is some(earliest) and earliest <= leap.earliest and latest + span < leap.earliest)
+    }
+
     lead = i128(stamp.at) - latest
     if lead > span and not stamp.is_true {
       if ahead is some(earliest) and i128(stamp.at) - earliest >= span { return proof_only(true) }

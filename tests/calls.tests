@@ -12,7 +12,14 @@ pub fn new_joiner() -> Joiner {
 }
 
 // Pushes a seven-bit part, and describes what came of it.
-pub fn push(edit target: Joiner, elements: [u8], text: Str, sender: Str, at: Int, sent: Int?) -> Text {
+pub fn push(
+  edit target: Joiner,
+  elements: [u8],
+  text: Str,
+  sender: Str,
+  at: Int,
+  sent: Int?,
+) -> Text {
   data = seven_bit(elements, text)
   receipt = target.push(Part {
     sender: sender.bytes,
