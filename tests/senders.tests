@@ -89,3 +89,11 @@ test "a phone abroad can't finish a customer's message, or have it dropped" {
     == "+255712345678: Pay 5 to Ann{stamp}"
   expect send(edit it, 2, 2, "to Ann", customer, 3, sent) == "{customer}: Pay 100 to Ann{stamp}"
 }
+
+test "a number of nine digits in all isn't a Kenyan one, if it has a +" {
+  var it = new_joiner()
+  expect send(edit it, 1, 2, "Pay 100 ", "+254298123456", 0) == ""
+  expect send(edit it, 2, 2, "to Bob", "+298123456", 1) == "" and it.waiting() == 2
+  expect send(edit it, 1, 2, "Pay 5 ", "+298123456", 2) == "+298123456: Pay 5 to Bob"
+  expect send(edit it, 2, 2, "to Ann", "298123456", 3) == "+254298123456: Pay 100 to Ann"
+}
