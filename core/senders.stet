@@ -27,13 +27,14 @@ spec fn is_phone_number(sender: [u8]) -> Bool {
     or (sender.size >= 10 and sender[0] == '+' and are_digits(sender[1..]))
 }
 
+// No country code begins with 0.
+spec fn has_country_code(sender: [u8]) -> Bool {
+  sender.size >= 2 and sender[0] == '+' and sender[1] != '0'
+}
+
 // A number in full has a + and a country code, and no 0 after Kenya's.
 spec fn is_in_full(sender: [u8]) -> Bool {
-  is_phone_number(sender)
-    and sender.size > 10
-    and sender[0] == '+'
-    and sender[1] != '0'
-    and sender[..sender.size - 9] != "+2540"
+  is_phone_number(sender) and has_country_code(sender) and sender[..sender.size - 9] != "+2540"
 }
 
 // A customer is known by the same nine digits on each of the four routes.
@@ -62,4 +63,11 @@ pub proof fn numbers_in_full_match_only_themselves(a: [u8], b: [u8]) {
   require is_in_full(a), is_in_full(b), key_of(a) == key_of(b)
 
   claim a == b
+}
+
+// Numbers with different country codes are never one sender, whatever their lengths.
+pub proof fn countries_are_kept_apart(a: [u8], b: [u8]) {
+  require has_country_code(a), has_country_code(b), key_of(a) == key_of(b)
+
+  claim a == b or (a.starts_with("+254") and b.starts_with("+254"))
 }
