@@ -1,12 +1,10 @@
 # Notes
 
 ## Open questions for the owner
-1. **Is it right that a foreign number doesn't match a Kenyan one with the same last nine digits?** The ticket on senders says to match on those digits alone. But +255712345678 (Tanzania) and +254712345678 (Kenya) are different people. Matching them would join one's payment to the other's, or drop it as a retransmission, and rule 1 forbids that. So they're kept apart, and a number with no country code is taken to be Kenyan.
-2. **Does any route drop a foreign number's country code, or put digits of its own before a number?** The first would make a foreign phone pass for a Kenyan one, and the second would keep a customer's parts apart. The gateway would have to mend such a number before it pushes the part.
-3. **Can the gateway keep giving different stamps that are far in the past, as it would if one route stamped in seconds?** Those look just like the true clock running among stamps from the future, which has to be survived. Rule 5 comes first, so memory may grow for as long as they come less than two waits apart. One stamp that's stuck, such as 0, does no such harm.
+1. **Can the gateway keep giving different stamps that are far in the past, as it would if one route stamped in seconds?** Those look just like the true clock running among stamps from the future, which has to be survived. Rule 5 comes first, so memory may grow for as long as they come less than two waits apart. One stamp that's stuck, such as 0, does no such harm.
 
 ## Rules that must always hold
-1. Parts from different senders are never joined. Numbers with different country codes are different senders.
+1. Parts from different senders are never joined. Numbers with different country codes, each written after a +, are never one sender.
 2. A message with a missing part is never delivered as complete.
 3. Conflicting versions of a part are never silently overwritten.
 4. A character split across parts comes out whole.
@@ -23,8 +21,9 @@
 ## Other rules
 ### For senders
 - A sender is a phone number if it's nine or more of the digits 0 to 9, with or without one + in front, and nothing else.
-- Phone numbers match on their last nine digits, if all that comes before those is a +, zeros, and 254 or 2540, in that order and each optional.
-- Any other phone number is foreign, and matches on all its digits after any leading zeros.
+- A + followed by exactly nine digits is foreign, and only matches the very same bytes. That goes for +712345678 too.
+- Other phone numbers are Kenyan, and match on their last nine digits, if all that comes before those is a +, zeros, and 254 or 2540, in that order and each optional.
+- Any other phone number is foreign, and matches on all its digits after any leading zeros. A foreign number never matches a Kenyan one.
 - The match counts wherever senders are compared: in joining, conflicts, retransmissions, doubts and guesses, with sent times and without.
 - A message gives its sender exactly as it was written on the first of its parts to be pushed. A part that was dropped or refused isn't one of its parts.
 

@@ -2,11 +2,14 @@
 
 const national_size = 9
 
-// Two senders are the same just if their keys are. A phone number's key is nine or more digits,
+// Two senders are the same just if their keys are. A phone number's key is itself a phone number,
 // which no other sender's can be.
 pub fn key_of(sender: [u8]) -> [u8] {
   digits = sender.strip_prefix("+") else sender
   if digits.size < national_size or not digits.all(byte => byte.is_digit()) { return sender }
+
+  // These nine digits include a country code. Without the +, they'd be a Kenyan number's key.
+  if digits.size == national_size and sender.starts_with("+") { return sender }
 
   national = digits.size - national_size
   start = digits[..national].find_where(digit => digit != '0') else national

@@ -1,7 +1,13 @@
 test "every form of a Kenyan number has its last nine digits as its key" {
   national = each("712345678", "110123456", "254254254", "000000000", "012345678")
   prefix = each("", "+") + each("", "0", "00", "000") + each("", "254", "2540")
-  expect key_of("{prefix}{national}") == national.bytes
+  if prefix != "+" { expect key_of("{prefix}{national}") == national.bytes }
+}
+
+test "a + and just nine digits only matches itself" {
+  digits = each("298123456", "712345678", "254254254", "000000000", "012345678")
+  prefix = each("", "+") + each("", "0", "00", "000") + each("", "254", "2540")
+  expect (key_of("{prefix}{digits}") == key_of("+{digits}")) == (prefix == "+")
 }
 
 test "each of the last nine digits counts" {

@@ -31,13 +31,15 @@ data Sent {
 
 const routes = 5
 
-// The sender as this part's route writes it. A foreign number always has its country code.
+// The sender as this part's route writes it. A foreign number always has its country code, and one
+// of nine digits in all has its + too.
 fn Sent.written(self) -> Text {
   if @thread.sender.strip_prefix("+254") is some(national) {
     return ["+254", "254", "0", "", "00254"][@route] + national
   }
 
   digits = @thread.sender.strip_prefix("+") else return @thread.sender
+  if digits.size == 9 { return @thread.sender }
   ["+", "", "00"][@route % 3] + digits
 }
 
@@ -96,13 +98,13 @@ fn any_thread(edit rng: random.Rng, sender: Str) -> Thread {
 fn neighbor(edit rng: random.Rng, thread: Thread) -> Thread {
   bit = u16(1 << rng.below(if thread.is_wide { 16 } else { 8 }))
   lookalikes = if thread.sender == customer {
-    ["+255712345678", "+254112345678"]
+    ["+255712345678", "+254112345678", "+712345678"]
   } else {
-    ["Ann", "anna"]
+    ["Ann", "anna", "ann "]
   }
 
   match rng.below(5) {
-    0 => Thread { ..thread, sender: lookalikes[rng.below(2)] }
+    0 => Thread { ..thread, sender: lookalikes[rng.below(3)] }
     1 => Thread { ..thread, total: thread.total % 3 + 1 }
     2 => Thread { ..thread, is_sixteen_bit: not thread.is_sixteen_bit }
     3 if thread.reference < 256 => Thread { ..thread, is_wide: not thread.is_wide }
