@@ -2,7 +2,7 @@
 
 import ./alphabet { Table, TableKind }
 
-fn table_of(language: u8, kind: TableKind, entries: [(u8, Char)]) -> Table {
+pub fn table_of(language: u8, kind: TableKind, entries: [(u8, Char)]) -> Table {
   var characters = [u16(0); 128]
   if kind is :basic {
     for septet in 0x20..0x7b { characters[septet] = u16(septet) }

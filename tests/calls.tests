@@ -1,14 +1,15 @@
 // Calls a joiner as the examples do. Times are in seconds.
 
+import ../core/alphabet { Table }
 import ../core/sample_tables { sample_tables }
 import ../core/wire { seven_bit }
 import ../joiner { Incomplete, Joiner, Message, Part, Settings }
 
 pub const second = 1000
 
-pub fn new_joiner() -> Joiner {
+pub fn new_joiner(tables: [Table] = sample_tables()) -> Joiner {
   settings = Settings { wait_ms: 60 * second, remember_ms: 600 * second, spread_ms: 10 * second }
-  Joiner(settings, sample_tables())
+  Joiner(settings, tables)
 }
 
 // Pushes a seven-bit part, and describes what came of it.

@@ -1,0 +1,33 @@
+// Examples of a character whose escape ends one part, when the parts name different tables.
+
+import ../core/sample_tables { sample_tables, table_of }
+import ./calls { new_joiner, push }
+
+// Pushes both parts, in either order, and describes the message. Each may name an extension table.
+fn joined(first: (u8?, Str), last: (u8?, Str)) -> Text {
+  var it = new_joiner(sample_tables() + [table_of(2, :extension, [('S', 'Š')])]), shown = ""
+  for at, number in each([1, 2], [2, 1]) {
+    (language, text) = if number == 1 { first } else { last }
+    var elements: List<u8> = [0, 3, 7, 2, u8(number)]
+    if language is some(named) { elements.extend([0x24, 1, named]) }
+    shown += push(edit it, elements, text, "0712345678", at, none)
+  }
+
+  shown
+}
+
+test "a split character comes out whole if either part names its table" {
+  expect joined((1, "to \u{1b}"), (none, "Sen")) == "0712345678: to Şen"
+  expect joined((none, "to \u{1b}"), (1, "Sen")) == "0712345678: to Şen"
+  expect joined((1, "to \u{1b}"), (1, "Sen")) == "0712345678: to Şen"
+  expect joined((none, "to \u{1b}"), (none, "Sen")) == "0712345678: to Sen"
+}
+
+test "if both name one, the escape's table counts, and only for that character" {
+  expect joined((1, "to \u{1b}"), (2, "Sen \u{1b}S")) == "0712345678: to Şen Š"
+}
+
+test "naming the default table is the same as naming none" {
+  expect joined((0, "to \u{1b}"), (1, "Sen")) == "0712345678: to Şen"
+  expect joined((1, "to \u{1b}"), (0, "Sen \u{1b}S")) == "0712345678: to Şen S"
+}
