@@ -135,7 +135,11 @@ spec fn Alphabet.spelled_so_far(self, septets: [Septet]) -> List<u16> {
   (languages, code) = septets.last() else return []
   earlier = septets[..septets.size - 1]
   plain = @look_up(languages.basic, :basic, code) else replacement
-  shifted = @look_up(languages.extension, :extension, code) else plain
+
+  // An escape's own table counts, unless that's the default one.
+  named = earlier.last()?.0.extension else 0
+  extension = if named != 0 { named } else { languages.extension }
+  shifted = @look_up(extension, :extension, code) else plain
   @spelled_so_far(earlier) + match (ends_in_escape(earlier), code == escape) {
     (false, false) => [plain]
     (false, true) => []

@@ -1,3 +1,4 @@
+import random
 import ./sample_tables { sample_tables }
 import ./wire { hex }
 
@@ -49,6 +50,28 @@ test "a character comes out whole wherever the parts are cut" {
       }
     }
   }
+}
+
+// The sender cuts a text anywhere, even into empty parts. For each "Ş", it names Turkish on just
+// one of the parts that hold its two septets, so most parts name no table.
+test "a text comes back if each character's table is named by a part that holds it" (seed: u64) {
+  var rng = random.new(seed), text = ""
+  var bodies: List<Body> = [Body { languages: Languages {}, codes: [] }]
+  for _ in 0..12 {
+    is_turkish = rng.below(2) == 0
+    text += if is_turkish { "Ş" } else { "S" }
+
+    var holders = List<Int>()
+    for code in hex(if is_turkish { "1b53" } else { "53" }) {
+      while rng.below(2) == 0 { bodies.push(Body { languages: Languages {}, codes: [] }) }
+      bodies[bodies.size - 1].codes.push(code)
+      holders.push(bodies.size - 1)
+    }
+
+    if is_turkish { bodies[holders[rng.below(2)]].languages.extension = 1 }
+  }
+
+  expect Alphabet(sample_tables()).decode(:seven_bit, bodies) == text
 }
 
 test "any sixteen-bit text comes back, even a byte at a time" (text: Text) {
