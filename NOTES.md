@@ -7,7 +7,7 @@
 1. Parts from different senders are never joined. Numbers with different country codes, each written after a +, are never one sender.
 2. A message with a missing part is never delivered as complete.
 3. Conflicting versions of a part are never silently overwritten.
-4. A character split across parts comes out whole.
+4. A character split across parts comes out whole, also if either part names its table and the other names none.
 5. A retransmission never delivers a message twice.
 6. No part vanishes: each is refused, reported as a retransmission, or returned in exactly one message.
 7. No message holds two parts that were sent more than the spread apart.
@@ -40,7 +40,8 @@
 - A part that's stamped far in the future waits until then, unless a flush or another part that goes to its message ends it, and its copies are dropped until then too.
 - A part is refused if its length is wrong, its header is damaged, its number is impossible, its sender is empty, it's binary or compressed, or it names a table that wasn't supplied. A refused part leaves a gap.
 - Header elements other than references and language shifts are ignored, and if one is repeated, the last counts. Reserved coding schemes are read as seven-bit text.
-- An escape followed by a septet with no extension character gives the basic character, and two escapes give a space.
+- A split character is read by the extension table of the part that holds its escape. If that's the default one, it's read by that of the part that holds the rest.
+- An escape followed by a septet with no extension character gives the character in the basic table of the septet's part, and two escapes give a space.
 - A septet with no character, an escape at the very end, half a surrogate pair and an odd last byte each give U+FFFD.
 - Text after a gap is read as if it began with a new character, so a character that the gap cut in two may show there as a different one.
 

@@ -51,37 +51,40 @@ pub fn Alphabet.decode(self, coding: Coding, bodies: [Body]) -> Text {
 const escape = 0x1b
 const replacement: u16 = 0xfffd
 
-// An escape at the end of one part applies to the first septet of the next.
+// An escape at the end of one part applies to the next septet, and brings its part's extension
+// table with it, unless that's the default one.
 fn Alphabet.spell(self, bodies: [Body]) -> List<u16> {
   claim result == @spelled(bodies.flat_map(septets_of))
 
-  var units = List<u16>(), is_escaped = false
+  var units = List<u16>()
+  var escaped_in: u8? = none  // The extension language of an escape that awaits its septet.
   spec var done = List<Septet>()
   for at, body in bodies {
     invariant done == bodies[..at].flat_map(septets_of)
-    invariant units == @spelled_so_far(done) and is_escaped == ends_in_escape(done)
+    invariant units == @spelled_so_far(done)
+    invariant escaped_in == if ends_in_escape(done) { done.last()?.0.extension } else { none }
 
     basic = @tables.get((body.languages.basic, :basic)) else panic("languages are checked first")
-    extension =
-      @tables.get((body.languages.extension, :extension)) else panic("languages are checked first")
-
     units.reserve(body.codes.size)
     for septet in body.codes {
-      invariant units == @spelled_so_far(done) and is_escaped == ends_in_escape(done)
+      invariant units == @spelled_so_far(done)
+      invariant escaped_in == if ends_in_escape(done) { done.last()?.0.extension } else { none }
 
       spec done = done + [(body.languages, septet)]
-      if is_escaped {
+      if escaped_in is some(named) {
+        language = if named == 0 { body.languages.extension } else { named }
+        extension = @tables.get((language, :extension)) else panic("languages are checked first")
         units.push(escaped_character(basic, extension, septet))
-        is_escaped = false
+        escaped_in = none
       } else if septet == escape {
-        is_escaped = true
+        escaped_in = body.languages.extension
       } else {
         units.push(character(basic, septet) else replacement)
       }
     }
   }
 
-  if is_escaped { units.push(replacement) }
+  if escaped_in is not none { units.push(replacement) }
   units
 }
 

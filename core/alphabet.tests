@@ -29,6 +29,12 @@ test "each part is read in its own languages" {
   expect Alphabet(sample_tables()).decode(:seven_bit, bodies) == "ìSıSìŞ"
 }
 
+test "a split character that the escape's table lacks falls back on its own part's basic table" {
+  first = Body { languages: Languages { extension: 1 }, codes: hex("1b") }
+  second = Body { languages: Languages { basic: 1 }, codes: hex("07") }
+  expect Alphabet(sample_tables()).decode(:seven_bit, [first, second]) == "ı"
+}
+
 test "any language's table can hold any character" {
   language = each(u8(2), 0x10, 0x81, 0xff)
   character = each('a', '\u{d7ff}', '\u{e000}', '\u{ffff}')
