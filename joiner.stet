@@ -39,7 +39,8 @@ pub data Part {
   has_header: Bool,    // TP-UDHI.
   user_data: [u8],     // The length byte TP-UDL, and then TP-UD.
   // When the carrier says that it was sent, which a retransmission has to repeat. This is by the
-  // carrier's clock, and is never compared with an arrival time.
+  // carrier's clock, and is never compared with an arrival time. If any route lacks these, pass
+  // none at all, or a retransmission by another route is delivered again.
   sent_at_ms: Int? = none,
 }
 

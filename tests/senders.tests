@@ -97,3 +97,17 @@ test "a number of nine digits in all isn't a Kenyan one, if it has a +" {
   expect send(edit it, 1, 2, "Pay 5 ", "+298123456", 2) == "+298123456: Pay 5 to Bob"
   expect send(edit it, 2, 2, "to Ann", "298123456", 3) == "+254298123456: Pay 100 to Ann"
 }
+
+// This is why README.md has a gateway pass no sent times unless every route has them.
+test "a retransmission by a route without sent times is only dropped if the first had none" {
+  var it = new_joiner()
+  (sent, stamp, again) = each<(Int?, Str, List<Text>)>(
+    (0, ", sent 0 ms", ["", "+254712345678: Pay 100 to Ann"]),
+    (none, "", ["(dropped)", "(dropped)"]),
+  )
+
+  expect send(edit it, 1, 2, "Pay 100 ", "0712345678", 0, sent) == ""
+  expect send(edit it, 2, 2, "to Ann", "0712345678", 1, sent) == "0712345678: Pay 100 to Ann{stamp}"
+  expect send(edit it, 1, 2, "Pay 100 ", "+254712345678", 30) == again[0]
+  expect send(edit it, 2, 2, "to Ann", "+254712345678", 31) == again[1]
+}
