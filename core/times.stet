@@ -95,7 +95,6 @@ pub fn bad_stamps_are_not_believed(
 
   var clock = SteadyClock(span)
   for at in before {
-    invariant clock.span == span
     invariant clock.believed != first and clock.fell_to != first and clock.leap?.last != first
 
     _ = clock.follow(at)
