@@ -65,6 +65,9 @@ fn Alphabet.spell(self, bodies: [Body]) -> List<u16> {
     invariant escaped_in == if ends_in_escape(done) { done.last()?.0.extension } else { none }
 
     basic = @tables.get((body.languages.basic, :basic)) else panic("languages are checked first")
+    extension =
+      @tables.get((body.languages.extension, :extension)) else panic("languages are checked first")
+
     units.reserve(body.codes.size)
     for septet in body.codes {
       invariant units == @spelled_so_far(done)
@@ -72,9 +75,13 @@ fn Alphabet.spell(self, bodies: [Body]) -> List<u16> {
 
       spec done = done + [(body.languages, septet)]
       if escaped_in is some(named) {
-        language = if named == 0 { body.languages.extension } else { named }
-        extension = @tables.get((language, :extension)) else panic("languages are checked first")
-        units.push(escaped_character(basic, extension, septet))
+        table = if named == 0 or named == body.languages.extension {
+          extension
+        } else {
+          @tables.get((named, :extension)) else panic("languages are checked first")
+        }
+
+        units.push(escaped_character(basic, table, septet))
         escaped_in = none
       } else if septet == escape {
         escaped_in = body.languages.extension
