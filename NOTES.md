@@ -1,7 +1,7 @@
 # Notes
 
 ## Open questions for the owner
-1. **Can the gateway keep giving different stamps that are far in the past, as it would if one route stamped in seconds?** Those look just like the true clock running among stamps from the future, which has to be survived. Rule 5 comes first, so memory may grow for as long as they come less than two waits apart. One stamp that's stuck, such as 0, does no such harm.
+1. **Can the gateway keep giving different stamps that are far in the past, as it would if one route stamped in seconds?** Those look just like the true clock running among stamps from the future, which has to be survived. Rule 5 comes first, so memory may grow for as long as they come less than three waits apart. One stamp that's stuck, such as 0, does no such harm.
 
 ## Rules that must always hold
 1. Parts from different senders are never joined. Numbers with different country codes, each written after a +, are never one sender.
@@ -13,10 +13,10 @@
 7. No message holds two parts that were sent more than the spread apart.
 8. Suppose each message's parts have sent times within the spread of each other, and further than that from every other message's on its reference. Then no mix ever comes back, and, while the clock runs forward, a message whose parts all arrive within one wait comes back whole, however alike the messages are.
 9. Parts with a sent time and parts without never join, end each other's messages, count as each other's copies or put each other in doubt.
-10. However a customer's number is written from part to part, the answers are the same, except for the form of the sender that a message gives.
+10. Whichever of its Kenyan forms a customer's number has from part to part, the answers are the same, except for the form of the sender that a message gives.
 11. A sender that isn't a phone number, such as a name or a short code, only matches the very same bytes.
 12. Bad stamps that README.md says are survived never make a payment come twice or a doubt be lost.
-13. Memory stays level under a steady stream, after bad stamps too.
+13. Memory stays level under a steady stream, after bad stamps too. The open question has the one kind that makes it grow while they last.
 
 ## Other rules
 ### For senders
