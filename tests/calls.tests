@@ -1,67 +1,91 @@
-// Calls a joiner as the examples do. Times are in seconds.
+// How every example calls a joiner, and describes its answers. All times are in milliseconds.
 
 import ../core/alphabet { Table }
 import ../core/sample_tables { sample_tables }
-import ../core/wire { seven_bit }
-import ../joiner { Incomplete, Joiner, Message, Part, Settings }
+import ../core/wire { seven_bit, sixteen_bit }
+import ../joiner { Incomplete, Joiner, Message, Part, Receipt, Settings }
 
-pub const second = 1000
+// These are a real gateway's settings.
+pub const usual = Settings { wait_ms: 60_000, remember_ms: 600_000, spread_ms: 10_000 }
 
-pub fn new_joiner(tables: [Table] = sample_tables()) -> Joiner {
-  settings = Settings { wait_ms: 60 * second, remember_ms: 600 * second, spread_ms: 10 * second }
+// These keep the numbers small, in an example that counts each millisecond.
+pub const brief = Settings { wait_ms: 100, remember_ms: 300 }
+
+pub const customer = "0712345678"
+
+// Parts come from this sender unless an example names another, and `shown` only names the others.
+const default_sender = "ann"
+
+pub fn new_joiner(settings: Settings = usual, tables: [Table] = sample_tables()) -> Joiner {
   Joiner(settings, tables)
 }
 
-// Pushes a seven-bit part, and describes what came of it.
+// Pushes a part, which has a header unless `elements` is empty.
 pub fn push(
   edit target: Joiner,
-  elements: [u8],
-  text: Str,
-  sender: Str,
   at: Int,
-  sent: Int?,
-) -> Text {
-  data = seven_bit(elements, text)
-  receipt = target.push(Part {
+  elements: [u8],
+  codes: [u8],
+  sender: Str = default_sender,
+  sent: Int? = none,
+  is_sixteen_bit: Bool = false,
+) -> Receipt {
+  data = if is_sixteen_bit { sixteen_bit(elements, codes) } else { seven_bit(elements, codes) }
+  target.push(Part {
     sender: sender.bytes,
-    arrived_at_ms: at * second,
-    coding_scheme: 0,
+    arrived_at_ms: at,
+    coding_scheme: if is_sixteen_bit { 8 } else { 0 },
     has_header: not elements.is_empty(),
     user_data: data,
-    sent_at_ms: sent.map(time => time * second),
+    sent_at_ms: sent,
   })
+}
 
+// Pushes a numbered seven-bit part, and describes what came of it.
+pub fn send(
+  edit target: Joiner,
+  at: Int,
+  number: u8,
+  text: Str,
+  sender: Str = default_sender,
+  total: u8 = 2,
+  reference: u8 = 7,
+  sent: Int? = none,
+) -> Text {
+  outcome(push(edit target, at, [0, 3, reference, total, number], text, sender, sent))
+}
+
+// The same, for a short message with no reference.
+pub fn send_short(
+  edit target: Joiner,
+  at: Int,
+  text: Str,
+  sender: Str = default_sender,
+  sent: Int? = none,
+) -> Text {
+  outcome(push(edit target, at, [], text, sender, sent))
+}
+
+pub fn outcome(receipt: Receipt) -> Text {
   shown(receipt.messages) + if receipt.is_retransmission { "(dropped)" } else { "" }
 }
 
-// Pushes a part on reference 7.
-pub fn send(
-  edit target: Joiner,
-  number: u8,
-  total: u8,
-  text: Str,
-  sender: Str,
-  at: Int,
-  sent: Int? = none,
-) -> Text {
-  push(edit target, [0, 3, 7, total, number], text, sender, at, sent)
+pub fn shown(messages: [Message]) -> Text { messages.map(described).join("; ") }
+
+fn described(message: Message) -> Text {
+  content = match message.content {
+    :whole(text) => text
+    :doubtful(text) => "doubtful {text}"
+    :incomplete(Incomplete { cause, gaps, fragments, guess }) => {
+      text = fragments.map(run => run.text).join("|")
+      "{cause} {text}, lacks {gaps.map(gap => Int(gap))}"
+        + (guess.map(all => ", may be {all}") else "")
+    }
+  }
+
+  sender = if message.sender == default_sender { "" } else { "{message.sender.utf8_lossy()}: " }
+  "{sender}{content}{sent_note(message.sent_at_ms)}"
 }
 
-pub fn shown(messages: [Message]) -> Text {
-  messages
-    .map(message => {
-      content = match message.content {
-        :whole(text) => text
-        :doubtful(text) => "doubtful {text}"
-        :incomplete(Incomplete { cause, gaps, fragments, guess }) => {
-          text = fragments.map(run => run.text).join("|")
-          "{cause} {text}, lacks {gaps.map(gap => Int(gap))}"
-            + (guess.map(all => ", may be {all}") else "")
-        }
-      }
-
-      sent = message.sent_at_ms.map(at => ", sent {at} ms") else ""
-      "{message.sender.utf8_lossy()}: {content}{sent}"
-    })
-    .join("; ")
-}
+// How the description of a message with this sent time ends.
+pub fn sent_note(sent: Int?) -> Text { sent.map(at => ", sent {at}") else "" }

@@ -1,16 +1,16 @@
 // Examples of a character whose escape ends one part, when the parts name different tables.
 
 import ../core/sample_tables { sample_tables, table_of }
-import ./calls { new_joiner, push }
+import ./calls { customer, new_joiner, outcome, push }
 
 // Pushes both parts, in either order, and describes the message. Each may name an extension table.
 fn joined(first: (u8?, Str), last: (u8?, Str)) -> Text {
-  var it = new_joiner(sample_tables() + [table_of(2, :extension, [('S', 'Š')])]), shown = ""
+  var it = new_joiner(tables: sample_tables() + [table_of(2, :extension, [('S', 'Š')])]), shown = ""
   for at, number in each([1, 2], [2, 1]) {
     (language, text) = if number == 1 { first } else { last }
     var elements: List<u8> = [0, 3, 7, 2, u8(number)]
     if language is some(named) { elements.extend([0x24, 1, named]) }
-    shown += push(edit it, elements, text, "0712345678", at, none)
+    shown += outcome(push(edit it, at * 1000, elements, text, customer))
   }
 
   shown
