@@ -1,7 +1,7 @@
 // Examples of arrival stamps that are far from the true clock.
 
 import ../joiner { Joiner }
-import ./calls { customer, new_joiner, send, send_short, sent_note }
+import ./calls { brief, customer, new_joiner, send, send_short, sent_note, shown }
 
 const year = 31_536_000_000
 
@@ -77,4 +77,57 @@ test "after a step back, two bad stamps with a true one between don't lose a dou
   conflict(edit it, 110_000)
   stamp(edit it, carrier, [year, 150_000, year + 60_000])
   expect_a_doubtful_mix(edit it, 151_000)
+}
+
+test "a time far in the future doesn't put a reference in doubt for good" {
+  var it = new_joiner(brief)
+  expect send(edit it, each(101, Int.max_value()), 1, "a1") == "" and it.flush().size == 1
+  expect send(edit it, 0, 1, "b1") == "" and send(edit it, 0, 2, "b2") == "doubtful b1b2"
+  expect send(edit it, 200, 1, "c1") == "" and send(edit it, 200, 2, "c2") == "c1c2"
+}
+
+test "one wild time doesn't stop later messages from joining or expiring" {
+  var it = new_joiner(brief)
+  expect send(edit it, each(Int.max_value(), Int.min_value()), 1, "x", "bob") == ""
+  _ = it.expire(0)
+  expect send(edit it, 0, 1, "a") == "" and send(edit it, 1, 2, "b") == "ab"
+  expect send(edit it, 2, 1, "c") == "" and shown(it.expire(102)) == "expired c, lacks [2]"
+}
+
+test "another sender's part from far in the future doesn't make a mix whole" {
+  var it = new_joiner(brief)
+  expect send(edit it, 0, 1, "50 to ") == ""
+  expect send(edit it, each(300, Int.max_value()), 1, "x", "bob") == "expired 50 to , lacks [2]"
+  expect send(edit it, 90, 2, "Ali") == ""
+    and send(edit it, 110, 1, "900 to ") == "doubtful 900 to Ali"
+}
+
+test "a time far in the future doesn't let a copy through" {
+  var it = new_joiner(brief)
+  expect send(edit it, 0, 1, "a", total: 1) == "a"
+  expect it.expire(each(400, Int.max_value())).is_empty()
+  expect send(edit it, 1, 1, "a", total: 1) == "(dropped)"
+}
+
+test "a part from far in the past doesn't cut the doubt short" {
+  var it = new_joiner(brief)
+  expect send(edit it, 9000, 1, "a1") == "" and send(edit it, 0, 1, "x1") == "expired a1, lacks [2]"
+  expect send(edit it, 9090, 2, "a2") == "expired x1, lacks [2]"
+  expect send(edit it, 9110, 1, "b1") == "doubtful b1a2"
+}
+
+test "a copy from far in the past doesn't cut the doubt short" {
+  var it = new_joiner(brief)
+  expect send(edit it, 9000, 1, "a1") == "" and it.expire(9100).size == 1
+  expect send(edit it, 0, 1, "a1") == "(dropped)"
+  expect send(edit it, 9110, 2, "a2") == "" and send(edit it, 9120, 1, "b1") == "doubtful b1a2"
+}
+
+test "cutting a doubt from far in the future leaves enough for the one that it replaced" {
+  var it = new_joiner(brief)
+  expect send(edit it, 100, 1, "a1") == ""
+    and send(edit it, 9000, 1, "x1") == "expired a1, lacks [2]"
+  expect send(edit it, 0, 1, "b1") == "expired x1, lacks [2]"
+  expect send(edit it, 0, 2, "b2") == "doubtful b1b2"
+  expect send(edit it, 199, 2, "a2") == "" and send(edit it, 199, 1, "c1") == "doubtful c1a2"
 }

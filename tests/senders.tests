@@ -1,7 +1,7 @@
-// Examples of senders that are written in more than one way.
+// Examples of senders that are kept apart, or are one sender written in several ways.
 
 import ../joiner { Joiner }
-import ./calls { new_joiner, send, send_short, sent_note, shown }
+import ./calls { brief, new_joiner, send, send_short, sent_note, shown }
 
 test "parts that take three routes join, under the form that was pushed first" {
   var it = new_joiner()
@@ -113,4 +113,10 @@ test "a retransmission by a route without sent times is only dropped if the firs
     == "0712345678: Pay 100 to Ann{stamp}"
   expect send(edit it, 30_000, 1, "Pay 100 ", "+254712345678") == again[0]
   expect send(edit it, 31_000, 2, "to Ann", "+254712345678") == again[1]
+}
+
+test "senders who use the same reference are kept apart" {
+  var it = new_joiner(brief)
+  expect send(edit it, 0, 1, "a1") == "" and send(edit it, 1, 2, "b2", "bob") == ""
+  expect send(edit it, 2, 1, "b1", "bob") == "bob: b1b2" and send(edit it, 3, 2, "a2") == "a1a2"
 }

@@ -1,7 +1,8 @@
-// Examples of a character whose escape ends one part, when the parts name different tables.
+// Examples of a character that's split between parts, which may name different tables.
 
 import ../core/sample_tables { sample_tables, table_of }
-import ./calls { customer, new_joiner, outcome, push }
+import ../core/wire { hex }
+import ./calls { brief, customer, new_joiner, outcome, push, send }
 
 // Pushes both parts, in either order, and describes the message. Each may name an extension table.
 fn joined(first: (u8?, Str), last: (u8?, Str)) -> Text {
@@ -30,4 +31,12 @@ test "if both name one, the escape's table counts, and only for that character" 
 test "naming the default table is the same as naming none" {
   expect joined((0, "to \u{1b}"), (1, "Sen")) == "0712345678: to Şen"
   expect joined((1, "to \u{1b}"), (0, "Sen \u{1b}S")) == "0712345678: to Şen S"
+}
+
+test "a character that's split between parts comes out whole" {
+  var it = new_joiner(brief)
+  expect send(edit it, 0, 2, "e5") == "" and send(edit it, 1, 1, "Pay \u{1b}") == "Pay €5"
+
+  _ = push(edit it, 2, hex("0003090202"), hex("dcb0"), is_sixteen_bit: true)
+  expect outcome(push(edit it, 3, hex("0003090201"), hex("d83d"), is_sixteen_bit: true)) == "💰"
 }
