@@ -1,7 +1,7 @@
 // Examples of arrival stamps that are far from the true clock.
 
 import ../joiner { Joiner }
-import ./calls { brief, customer, new_joiner, send, send_short, sent_note, shown }
+import ./calls { brief, customer, new_joiner, send, send_both, send_short, sent_note, shown }
 
 const year = 31_536_000_000
 
@@ -17,10 +17,8 @@ fn stamp(edit it: Joiner, carrier: Carrier, times: [Int]) {
   }
 }
 
-// Pushes the payment's two parts, a second apart, and describes what came of them.
 fn pay(edit it: Joiner, at: Int, sent: Int?) -> List<Text> {
-  first = send(edit it, at, 1, "Pay 100 ", customer, sent: sent)
-  [first, send(edit it, at + 1000, 2, "to Ann", customer, sent: sent)]
+  send_both(edit it, at, "Pay 100 ", "to Ann", sent)
 }
 
 fn paid(sent: Int?) -> List<Text> { ["", "{customer}: Pay 100 to Ann{sent_note(sent)}"] }

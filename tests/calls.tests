@@ -55,7 +55,19 @@ pub fn send(
   outcome(push(edit target, at, [0, 3, reference, total, number], text, sender, sent))
 }
 
-// The same, for a short message with no reference.
+// Pushes the customer's two parts, a second apart, and describes what came of each.
+pub fn send_both(
+  edit target: Joiner,
+  at: Int,
+  first: Str,
+  second: Str,
+  sent: Int? = none,
+) -> List<Text> {
+  earlier = send(edit target, at, 1, first, customer, sent: sent)
+  [earlier, send(edit target, at + 1000, 2, second, customer, sent: sent)]
+}
+
+// Pushes a short message with no reference, and describes what came of it.
 pub fn send_short(
   edit target: Joiner,
   at: Int,
