@@ -1,14 +1,14 @@
 // Generated streams, checked against a plain model and against what must never happen.
 
 import random
-import ../core/sample_tables { sample_tables }
-import ../core/wire { seven_bit, sixteen_bit }
-import ../joiner { Joiner, Message, Part, Receipt, Settings }
+import ../joiner { Joiner, Message, Receipt, Settings }
+import ./calls { new_joiner, push, sent_note }
 
 const wait = 6
 const remember = 15
 const spread = 3
-const customer = "+254712345678"
+const settings = Settings { wait_ms: wait, remember_ms: remember, spread_ms: spread }
+const kenyan = "+254712345678"
 
 // What the parts of one message have in common. A phone is named by its number in full, with a +.
 data Thread { sender: Text, reference: u16, is_wide: Bool, total: u8, is_sixteen_bit: Bool }
@@ -58,29 +58,30 @@ fn Sent.codes(self) -> List<u8> {
   bytes
 }
 
-fn new_joiner(remember_ms: Int = remember, spread_ms: Int = spread) -> Joiner {
-  Joiner(Settings { wait_ms: wait, remember_ms, spread_ms }, sample_tables())
+fn deliver(edit target: Joiner, sent: Sent) -> Receipt {
+  deliver_codes(edit target, sent, sent.codes())
 }
 
-fn push(edit target: Joiner, sent: Sent) -> Receipt { push_codes(edit target, sent, sent.codes()) }
-
-fn push_codes(edit target: Joiner, sent: Sent, codes: [u8]) -> Receipt {
+fn deliver_codes(edit target: Joiner, sent: Sent, codes: [u8]) -> Receipt {
   Thread { sender: _, reference, is_wide, total, is_sixteen_bit } = sent.thread
-  sender = sent.written()
   [high, low] = reference.be_bytes()
   var elements: List<u8> = if is_wide { [8, 4, high, low] } else { [0, 3, low] }
   elements.extend([total, sent.number])
   if sent.is_turkish { elements.extend([0x25, 1, 1]) }
 
-  data = if is_sixteen_bit { sixteen_bit(elements, codes) } else { seven_bit(elements, codes) }
-  target.push(Part {
-    sender: sender.bytes,
-    arrived_at_ms: sent.at,
-    coding_scheme: if is_sixteen_bit { 8 } else { 0 },
-    has_header: true,
-    user_data: data,
-    sent_at_ms: sent.sent_at,
-  })
+  push(edit target, sent.at, elements, codes, sent.written(), sent.sent_at, is_sixteen_bit)
+}
+
+// All the text that a message holds, with nothing in its gaps.
+fn text_of(message: Message) -> Text {
+  match message.content {
+    :whole(text) | :doubtful(text) => text
+    :incomplete(it) => it.fragments.map(run => run.text).join("")
+  }
+}
+
+fn gaps_of(message: Message) -> List<u8> {
+  if message.content is :incomplete(it) { it.gaps } else { [] }
 }
 
 fn any_thread(edit rng: random.Rng, sender: Str) -> Thread {
@@ -97,7 +98,7 @@ fn any_thread(edit rng: random.Rng, sender: Str) -> Thread {
 // Returns a thread that's easy to mistake for `thread`.
 fn neighbor(edit rng: random.Rng, thread: Thread) -> Thread {
   bit = u16(1 << rng.below(if thread.is_wide { 16 } else { 8 }))
-  lookalikes = if thread.sender == customer {
+  lookalikes = if thread.sender == kenyan {
     ["+255712345678", "+254112345678", "+712345678"]
   } else {
     ["Ann", "anna", "ann "]
@@ -128,18 +129,41 @@ fn any_part(edit rng: random.Rng, threads: [Thread], at: Int) -> Sent {
   Sent { at, thread, number, version: rng.below(3), is_turkish: rng.below(6) == 0, route }
 }
 
-fn shown(sent_at: Int?) -> Text { sent_at.map(at => " sent {at}") else "" }
+// Returns a sent time for `timed_parts` parts in 4.
+fn any_sent_time(edit rng: random.Rng, timed_parts: Int) -> Int? {
+  if rng.below(4) < timed_parts { some(rng.below(4 * spread)) } else { none }
+}
+
+data Step { flushes_first: Bool, sent: Sent }
+
+// Returns a stream whose clock wanders both ways, and now and then gives the least or the greatest
+// time of all.
+fn any_wild_stream(edit rng: random.Rng, threads: [Thread], timed_parts: Int) -> List<Step> {
+  var steps = List<Step>(), now = 0
+  for _ in 0..120 {
+    now += rng.below(7) - 2
+    at = match rng.below(40) {
+      0 => Int.min_value()
+      1 => Int.max_value()
+      else => now
+    }
+
+    flushes_first = rng.below(40) == 0
+    sent_at = any_sent_time(edit rng, timed_parts)
+    steps.push(Step { flushes_first, sent: Sent { ..any_part(edit rng, threads, at), sent_at } })
+  }
+
+  steps
+}
 
 fn described(message: Message) -> Text {
   head = "{message.sender.utf8_lossy()} {message.reference else 999} {message.total} {message.began_at_ms}"
-    + shown(message.sent_at_ms)
+    + sent_note(message.sent_at_ms)
+  text = text_of(message)
   match message.content {
-    :whole(text) => "{head} whole {text}"
-    :doubtful(text) => "{head} doubtful {text}"
-    :incomplete(it) => {
-      text = it.fragments.map(run => run.text).join("")
-      "{head} {it.cause} {text} {it.gaps.map(gap => Int(gap))} {it.guess else ""}"
-    }
+    :whole(_) => "{head} whole {text}"
+    :doubtful(_) => "{head} doubtful {text}"
+    :incomplete(it) => "{head} {it.cause} {text} {it.gaps.map(gap => Int(gap))} {it.guess else ""}"
   }
 }
 
@@ -182,7 +206,7 @@ fn Model.end(edit self, position: Int, cause: Str, now: Int) {
   Waiting { parts, is_in_doubt } = @waiting.remove(position)
   first = parts[0]
   head = "{first.written()} {first.thread.reference} {first.thread.total} {first.at}"
-    + shown(parts.filter_map(part => part.sent_at).min())
+    + sent_note(parts.filter_map(part => part.sent_at).min())
   gaps = [1, 2, 3].filter(n => n <= first.thread.total and not parts.any(part => part.number == n))
   if first.sent_at is none and (is_in_doubt or not gaps.is_empty()) {
     for at in [now] + parts.map(part => part.at) { @troubles.push((first.thread, at)) }
@@ -261,10 +285,15 @@ fn Model.push(edit self, sent: Sent) -> Bool {
   false
 }
 
-data Pair { real: Joiner, model: Model }
+type Pair { real: Joiner, model: Model }
+
+fn Pair.new(remember_ms: Int, spread_ms: Int = spread) -> Pair {
+  real = new_joiner(Settings { wait_ms: wait, remember_ms, spread_ms })
+  Pair { real, model: Model { remember_ms, spread_ms } }
+}
 
 fn Pair.push(edit self, sent: Sent) {
-  receipt = push(edit @real, sent)
+  receipt = deliver(edit @real, sent)
   expect receipt.is_retransmission == @model.push(sent)
   @compare(receipt.messages)
 }
@@ -295,12 +324,8 @@ test "the joiner agrees with a plain model, while time steps back or briefly lea
   spread_ms = [0, 1, spread][rng.below(3)]
   sent_times = 1 + rng.below(1 << rng.below(6))
   remember_ms = [wait, wait + 1, remember][rng.below(3)]
-  var pair = Pair {
-    real: new_joiner(remember_ms, spread_ms),
-    model: Model { remember_ms, spread_ms },
-  }
-
-  threads = any_threads(edit rng, each("ann", customer))
+  var pair = Pair(remember_ms, spread_ms)
+  threads = any_threads(edit rng, each("ann", kenyan))
   pace = 2 + rng.below(4)
   burst = 1 + rng.below(1 + timed_parts)
   largest_step_back = [0, 1, wait, wait][rng.below(4)]
@@ -346,7 +371,7 @@ test "bad stamps make nothing be forgotten, whatever ones came before" (seed: u6
   var rng = random.new(seed), clock = 0
   timed_parts = each(0, 2)  // How many parts in 4 have a sent time.
   remember_ms = [wait, remember][rng.below(2)]
-  var pair = Pair { real: new_joiner(remember_ms), model: Model { remember_ms } }
+  var pair = Pair(remember_ms)
   threads = any_threads(edit rng)
   for _ in 0..3 {
     for _ in 0..rng.below(6) { pair.stamp(edit rng, any_time_ahead(edit rng, clock)) }
@@ -358,7 +383,7 @@ test "bad stamps make nothing be forgotten, whatever ones came before" (seed: u6
       if now != last { ahead = any_time_ahead(edit rng, clock) }
       last = now
 
-      sent_at = if rng.below(4) < timed_parts { some(rng.below(4 * spread)) } else { none }
+      sent_at = any_sent_time(edit rng, timed_parts)
       pair.push(Sent { ..any_part(edit rng, threads, now), sent_at })
       for _ in 0..rng.below(4) {
         pair.stamp(edit rng, match rng.below(8) {
@@ -375,23 +400,14 @@ test "bad stamps make nothing be forgotten, whatever ones came before" (seed: u6
 }
 
 test "whatever the clock does, each accepted part comes back once, in its own place" (seed: u64) {
-  var rng = random.new(seed), real = new_joiner(), now = 0
+  var rng = random.new(seed), real = new_joiner(settings)
   var accepted = List<Text>(), messages = List<Message>()
   timed_parts = each(0, 3)  // How many parts in 4 have a sent time.
   threads = any_threads(edit rng)
-  for _ in 0..120 {
-    now += rng.below(7) - 2
-    at = match rng.below(40) {
-      0 => Int.min_value()
-      1 => Int.max_value()
-      else => now
-    }
+  for Step { flushes_first, sent } in any_wild_stream(edit rng, threads, timed_parts) {
+    if flushes_first { messages.append(real.flush()) }
 
-    if rng.below(40) == 0 { messages.append(real.flush()) }
-
-    sent_at = if rng.below(4) < timed_parts { some(rng.below(4 * spread)) } else { none }
-    sent = Sent { ..any_part(edit rng, threads, at), sent_at }
-    receipt = push(edit real, sent)
+    receipt = deliver(edit real, sent)
     if not receipt.is_retransmission { accepted.push(sent.text()) }
     messages.append(receipt.messages)
   }
@@ -399,11 +415,8 @@ test "whatever the clock does, each accepted part comes back once, in its own pl
   messages.append(real.flush())
   var returned = List<Text>()
   for message in messages {
-    (text, gaps) = match message.content {
-      :whole(text) | :doubtful(text) => (text, List<u8>())
-      :incomplete(it) => (it.fragments.map(run => run.text).join(""), it.gaps)
-    }
-
+    text = text_of(message)
+    gaps = gaps_of(message)
     expect (message.content is :incomplete(_)) == not gaps.is_empty()
     head = "{message.sender.utf8_lossy()} {message.reference else 999} {message.total}"
     numbers = [u8(1), 2, 3].filter(n => n <= message.total and not gaps.has(n))
@@ -422,23 +435,14 @@ test "whatever the clock does, each accepted part comes back once, in its own pl
 
 // The model can't follow a clock as wild as this, and leaves the order of ties open.
 test "whatever the clock does, routes only change the form of a message's sender" (seed: u64) {
-  var rng = random.new(seed), direct = new_joiner(), routed = new_joiner(), now = 0
+  var rng = random.new(seed), direct = new_joiner(settings), routed = new_joiner(settings)
   timed_parts = each(0, 3)  // How many parts in 4 have a sent time.
-  threads = any_threads(edit rng, customer)
-  for _ in 0..120 {
-    now += rng.below(7) - 2
-    at = match rng.below(40) {
-      0 => Int.min_value()
-      1 => Int.max_value()
-      else => now
-    }
+  threads = any_threads(edit rng, kenyan)
+  for Step { flushes_first, sent } in any_wild_stream(edit rng, threads, timed_parts) {
+    if flushes_first { expect_same_but_for_form(routed.flush(), direct.flush()) }
 
-    if rng.below(40) == 0 { expect_same_but_for_form(routed.flush(), direct.flush()) }
-
-    sent_at = if rng.below(4) < timed_parts { some(rng.below(4 * spread)) } else { none }
-    sent = Sent { ..any_part(edit rng, threads, at), sent_at }
-    receipt = push(edit routed, sent)
-    expected = push(edit direct, Sent { ..sent, route: 0 })
+    receipt = deliver(edit routed, sent)
+    expected = deliver(edit direct, Sent { ..sent, route: 0 })
     expect receipt.is_retransmission == expected.is_retransmission
     expect_same_but_for_form(receipt.messages, expected.messages)
   }
@@ -506,10 +510,10 @@ test "a lossy, repeating, shuffled link delivers just what got through" (seed: u
   }
 
   rng.shuffle(edit link)
-  var real = new_joiner()
+  var real = new_joiner(settings)
   messages = link
       .sorted_by(sent => sent.at)
-      .flat_map(sent => push_codes(edit real, sent, sent.codes_across_cuts()).messages)
+      .flat_map(sent => deliver_codes(edit real, sent, sent.codes_across_cuts()).messages)
     + real.flush()
   complete = messages.filter_map(message => match message.content {
     :whole(text) => copy text
@@ -522,7 +526,7 @@ test "a lossy, repeating, shuffled link delivers just what got through" (seed: u
 
 // A part that's shared with an earlier message is dropped, which leaves a gap that the link didn't.
 test "on a link that loses nothing, a whole message was sent, however alike they are" (seed: u64) {
-  var rng = random.new(seed), real = new_joiner(), sent = List<Text>(), now = 0
+  var rng = random.new(seed), real = new_joiner(settings), sent = List<Text>(), now = 0
   thread = any_thread(edit rng, "ann")
   versions = 2 + rng.below(8)
   for _ in 0..40 {
@@ -537,7 +541,7 @@ test "on a link that loses nothing, a whole message was sent, however alike they
     sent.push(joined(parts))
     for part in parts {
       now = part.at
-      for message in push(edit real, part).messages {
+      for message in deliver(edit real, part).messages {
         if message.content is :whole(text) { expect sent.has(text) }
       }
     }
@@ -549,11 +553,7 @@ test "on a link that loses nothing, a whole message was sent, however alike they
 type Lookout { pushed: List<Sent> = [], broken: List<Sent> = [] }
 
 fn Lookout.has_stray(edit self, message: Message) -> Bool {
-  text = match message.content {
-    :whole(text) | :doubtful(text) => text
-    :incomplete(it) => it.fragments.map(run => run.text).join("")
-  }
-
+  text = text_of(message)
   parts = @pushed.filter(part => text.contains(part.text()))
   if message.content is not :whole(_) {
     @broken.append(parts)
@@ -567,7 +567,7 @@ fn Lookout.has_stray(edit self, message: Message) -> Bool {
 
 test "no whole message holds a stray part of a broken one" (seed: u64) {
   bad_stamps = each(0, 4)  // How many calls in 40 are a part whose time is far out, either way.
-  var rng = random.new(seed), real = new_joiner(), lookout = Lookout {}, clock = 0
+  var rng = random.new(seed), real = new_joiner(settings), lookout = Lookout {}, clock = 0
   threads = any_threads(edit rng)
   pace = 2 + rng.below(wait)
   for version in 0..80 {
@@ -579,13 +579,13 @@ test "no whole message holds a stray part of a broken one" (seed: u64) {
       roll if roll >= 40 - bad_stamps => {
         at = clock + [-1000, 1000][rng.below(2)] * (version + 1)
         clock += 1
-        push(edit real, Sent { ..any_part(edit rng, threads, at), version }).messages
+        deliver(edit real, Sent { ..any_part(edit rng, threads, at), version }).messages
           + real.expire(clock)
       }
       else => {
         sent = Sent { ..any_part(edit rng, threads, now), version }
         lookout.pushed.push(sent)
-        push(edit real, sent).messages
+        deliver(edit real, sent).messages
       }
     }
 
@@ -621,17 +621,14 @@ test "messages that are sent far enough apart never mix, however alike they are"
   rng.shuffle(edit link)
   if runs_forward { link.sort_by(sent => sent.at) }
 
-  var real = new_joiner(), whole = List<Int>()
-  for message in link.flat_map(sent => push(edit real, sent).messages) + real.flush() {
+  var real = new_joiner(settings), whole = List<Int>()
+  for message in link.flat_map(sent => deliver(edit real, sent).messages) + real.flush() {
     sent_at = message.sent_at_ms else panic("its parts had sent times")
-    (text, gaps) = match message.content {
-      :whole(text) => (text, List<u8>())
-      :doubtful(_) => panic("it has no rival")
-      :incomplete(it) => (it.fragments.map(run => run.text).join(""), it.gaps)
-    }
+    expect message.content is not :doubtful(_)  // It has no rival.
 
+    gaps = gaps_of(message)
     parts = arrivals[sent_at / slot_size].filter(part => not gaps.has(part.number))
-    expect text == joined(parts) and parts.size + gaps.size == thread.total
+    expect text_of(message) == joined(parts) and parts.size + gaps.size == thread.total
     expect sent_at == parts.filter_map(part => part.sent_at).min()
     if gaps.is_empty() { whole.push(sent_at / slot_size) }
   }
