@@ -96,8 +96,7 @@ pub type Joiner {
   drafts: Drafts = Drafts.new(),
   next_serial: Int = 0,
   timers: Heap<Timer> = Heap(),
-  accepted: Recent<Segment, ()> = Recent.new(),
-  history: History = History.new(),  // An index of `accepted`, by sent time.
+  accepted: History = History.new(),
   // These two are only for parts without sent times.
   in_doubt: Recent<Label, ()> = Recent.new(),
   dropped: Recent<(Label, u8), Retransmission> = Recent.new(),  // The latest for each number.
@@ -302,7 +301,7 @@ export fn Joiner.expire(edit self, now_ms: Int) -> List<Message> {
   // The next call may be stamped up to a wait before this one, and has to find all that it needs.
   // No message that's still waiting began before that, so its rivals are kept too.
   earliest = i128(@clock.follow(now_ms)) - @settings.wait_ms
-  @accepted.sweep(earliest, segment => @history.forget(segment))
+  @accepted.sweep(earliest)
   @in_doubt.sweep(earliest)
   @dropped.sweep(earliest)
   messages
@@ -480,9 +479,7 @@ fn Joiner.accept(edit self, take segment: Segment, sender: [u8], now: Int) -> Li
     found = none
   }
 
-  until = i128(now) + @settings.remember_ms
-  @accepted.put(segment, (), until)
-  @history.remember(segment, until)
+  @accepted.remember(segment, i128(now) + @settings.remember_ms)
   prove every _, other in @drafts.by_id {
     every held in other.segments { @accepted.until(held) is some(end) and other.began_at < end }
   }
@@ -501,7 +498,7 @@ fn Joiner.accept(edit self, take segment: Segment, sender: [u8], now: Int) -> Li
   prove every held in draft.segments { @accepted.until(held) is some(end) and draft.began_at < end }
 
   if draft.is_complete() {
-    if @history.has_rival(draft, @settings.spread_ms) { draft.doubt() }
+    if @accepted.has_rival(draft, @settings.spread_ms) { draft.doubt() }
     messages.push(@finish(draft))
   } else {
     @drafts.add(draft)

@@ -59,11 +59,11 @@ test "memory stays level with sent times too, and is all freed" {
     limit = 2 * (brief.remember_ms + brief.wait_ms)
     expect it.held().all(count => count <= limit)
     if now % 100 == 0 {
-      expect it.history.parts.map((_, parts) => parts.size).sum() <= limit
+      expect it.accepted.by_sent.map((_, parts) => parts.size).sum() <= limit
     }
   }
 
   for now in 6000..6500 { _ = it.expire(now) }
 
-  expect it.held() == [0, 0, 0, 0, 0] and it.history.parts.is_empty()
+  expect it.held() == [0, 0, 0, 0, 0] and it.accepted.by_sent.is_empty()
 }

@@ -27,33 +27,31 @@ pub fn Recent.has(self, key: read K, now: Int) -> Bool { @get(key, now) is not n
 // Returns when the entry lapses, even if it already has, unless it's been swept.
 pub fn Recent.until(self, key: read K) -> i128? { @entries.get(key)?.until }
 
-pub fn ignore<K: Any>(_key: K) {}
-
 // This has to be more than the one entry that a push adds, or lapsed entries would pile up.
-const sweep_size = 4
+pub const sweep_size = 4
 
-// Frees any of the next few entries that have lapsed, and passes their keys to `on_free`. Doing a
-// little each time means that no call pauses.
-pub fn Recent.sweep<K: Key + Owned + Copy, V: Owned>(
-  edit self,
-  now: i128,
-  on_free: fn(K) = ignore,
-) {
+// Frees any of the next few entries that have lapsed. Doing a little each time means that no call
+// pauses.
+pub fn Recent.sweep<K: Key + Owned + Copy, V: Owned>(edit self, now: i128) {
   claim every key: K {
     @until(key) == (old self).until(key)
       or (@until(key) is none and (old self).until(key) is some(until) and until <= now)
   }
 
-  for _ in 0..sweep_size {
-    if @entries.is_empty() { return }
-    if @next_to_sweep >= @entries.size { @next_to_sweep = 0 }
+  for _ in 0..sweep_size { _ = @sweep_one(now) }
+}
 
-    if now < @entries.value_at(@next_to_sweep).until {
-      @next_to_sweep += 1
-    } else {
-      key = copy @entries.key_at(@next_to_sweep)
-      _ = @entries.swap_remove(key)
-      on_free(key)
-    }
+// Looks at the next entry in turn. If that has lapsed, this frees it and returns its key.
+pub fn Recent.sweep_one<K: Key + Owned + Copy, V: Owned>(edit self, now: i128) -> K? {
+  if @entries.is_empty() { return none }
+  if @next_to_sweep >= @entries.size { @next_to_sweep = 0 }
+
+  if now < @entries.value_at(@next_to_sweep).until {
+    @next_to_sweep += 1
+    return none
   }
+
+  key = copy @entries.key_at(@next_to_sweep)
+  _ = @entries.swap_remove(key)
+  key
 }
