@@ -156,7 +156,7 @@ export fn Joiner.push(edit self, part: Part) -> Receipt fails Refusal {
   // goes for a message with sent times if the part has none, and the other way round.
   claim every id, draft in old @drafts.by_id {
     (key_of(draft.sender) == key_of(part.sender)
-        and (id.serial is none) == (part.sent_at_ms is none))
+        and draft.label.has_sent_times == (part.sent_at_ms is not none))
       or @deadline(draft.began_at) <= part.arrived_at_ms
       or @drafts.by_id.get(id) == draft
   }
@@ -254,6 +254,7 @@ export fn Joiner.push(edit self, part: Part) -> Receipt fails Refusal {
     is_wide: place?.is_wide else false,
     total: place?.total else 1,
     coding,
+    has_sent_times: part.sent_at_ms is not none,
   }
 
   segment = Segment { label, sent_at: part.sent_at_ms, number: place?.number else 1, body }
@@ -395,7 +396,7 @@ fn Joiner.is_waiting(self, segment: Segment) -> Bool { @drafts.hold(segment, @se
 
 fn Joiner.set_aside(edit self, take segment: Segment, now: Int) {
   // A sent time shows that it really is a copy.
-  if segment.sent_at is not none { return }
+  if segment.label.has_sent_times { return }
 
   // This may belong to a new message that's partly the same as an old one. If so, its other parts
   // are left with a gap, which a third message could fill.
@@ -418,8 +419,7 @@ fn Joiner.accept(edit self, take segment: Segment, sender: [u8], now: Int) -> Li
   proved require not @has_seen(segment, now)
 
   claim every id, draft in old @drafts.by_id {
-    (id.label == segment.label and (id.serial is none) == (segment.sent_at is none))
-      or @drafts.by_id.get(id) == draft
+    id.label == segment.label or @drafts.by_id.get(id) == draft
   }
 
   claim every message in result { key_of(message.sender) == segment.label.sender_key }
@@ -448,7 +448,7 @@ fn Joiner.accept(edit self, take segment: Segment, sender: [u8], now: Int) -> Li
   }
 
   // A message of one part with a sent time comes back whole at once.
-  claim if segment.label.total == 1 and segment.sent_at is not none {
+  claim if segment.label.total == 1 and segment.label.has_sent_times {
     result.size == 1
       and result[0].sender == sender
       and result[0].reference == segment.label.reference
@@ -490,7 +490,7 @@ fn Joiner.accept(edit self, take segment: Segment, sender: [u8], now: Int) -> Li
   }
 
   prove not draft.segments.has(segment)
-  if segment.sent_at is none and @in_doubt.has(segment.label, now) { draft.doubt() }
+  if not segment.label.has_sent_times and @in_doubt.has(segment.label, now) { draft.doubt() }
   draft.add(segment, now)
 
   // The part fitted and came in time, so the draft still meets the joiner's claims.
@@ -511,8 +511,8 @@ fn Joiner.accept(edit self, take segment: Segment, sender: [u8], now: Int) -> Li
 fn Joiner.begin(edit self, segment: Segment, sender: [u8], now: Int) -> Draft {
   proved require key_of(sender) == segment.label.sender_key
 
-  draft =
-    Draft(segment.label, sender, now, if segment.sent_at is none { none } else { @next_serial })
+  serial: Int? = if segment.label.has_sent_times { @next_serial } else { none }
+  draft = Draft(segment.label, sender, now, serial)
   @next_serial += 1
   @timers.push(Timer { began_at: now, id: draft.id() }, is_earlier)
   draft
@@ -527,7 +527,7 @@ fn Joiner.finish(edit self, draft: Draft) -> Message {
   text = draft.text(@alphabet)
   if not draft.is_in_doubt { return message_of(draft, :whole(text)) }
 
-  if not draft.has_sent_times() {
+  if not draft.label.has_sent_times {
     // If this is a mix, then the part that it displaced is still to come, and could spoil the next.
     @doubt(draft.label, draft.latest_at)
 
@@ -545,16 +545,16 @@ fn Joiner.give_up(edit self, draft: Draft, cause: Cause, ended_at: Deadline) -> 
   claim has_gaps(result) and ended_by(result, cause)
 
   @returned = proof_only(@returned + [draft])
-  if not draft.has_sent_times() { @doubt(draft.label, max(ended_at, draft.latest_at)) }
+  if not draft.label.has_sent_times { @doubt(draft.label, max(ended_at, draft.latest_at)) }
   fragments = draft.fragments(@alphabet)
   incomplete = Incomplete { cause, gaps: draft.gaps(), fragments, guess: @guess(draft) }
   message_of(draft, :incomplete(incomplete))
 }
 
 fn Joiner.guess(self, draft: Draft) -> Text? {
-  claim if draft.has_sent_times() { result is none }
+  claim if draft.label.has_sent_times { result is none }
 
-  if draft.has_sent_times() { return none }
+  if draft.label.has_sent_times { return none }
 
   var filled = copy draft
   gaps = draft.gaps()

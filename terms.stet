@@ -34,7 +34,7 @@ spec fn reports(alphabet: Alphabet, message: Message, draft: Draft) -> Bool {
       :doubtful(text) =>
         is_complete and draft.is_in_doubt and text == draft.text_of(alphabet, draft.segments)
       :incomplete(incomplete) => not is_complete
-        and not (draft.has_sent_times() and incomplete.guess is not none)
+        and not (draft.label.has_sent_times and incomplete.guess is not none)
         and (every number: u8 { incomplete.gaps.has(number) == draft.lacks(number) })
         and draft.is_cut_into(alphabet, incomplete.fragments)
     }
@@ -109,12 +109,13 @@ spec fn Joiner.gave_up(self, before: Joiner, messages: [Message], now: Int, caus
 spec fn segment_of(part: Part, parsed: UserData) -> Segment? {
   UserData { coding, place, body } = parsed
   sender_key = key_of(part.sender)
+  has_sent_times = part.sent_at_ms is not none
   some(Place { reference, is_wide, total, number }) = place else {
-    label = Label { sender_key, reference: none, is_wide: false, total: 1, coding }
+    label = Label { sender_key, reference: none, is_wide: false, total: 1, coding, has_sent_times }
     return Segment { label, sent_at: try part.sent_at_ms, number: 1, body }
   }
 
-  label = Label { sender_key, reference, is_wide, total, coding }
+  label = Label { sender_key, reference, is_wide, total, coding, has_sent_times }
   Segment { label, sent_at: part.sent_at_ms, number, body }
 }
 
@@ -138,7 +139,7 @@ spec fn Joiner.is_first_fit(self, found: Draft?, segment: Segment, now: Int) -> 
 spec fn Joiner.next_id(self, segment: Segment) -> DraftId {
   DraftId {
     label: segment.label,
-    serial: if segment.sent_at is none { none } else { @next_serial },
+    serial: if segment.label.has_sent_times { @next_serial } else { none },
   }
 }
 
@@ -181,7 +182,8 @@ spec fn Joiner.placed(
   }
 
   is_doubted = joined?.is_in_doubt == true or @in_doubt.has(segment.label, now)
-  if not is_rest_unchanged or (segment.sent_at is none and draft.is_in_doubt != is_doubted) {
+  if not is_rest_unchanged
+      or (not segment.label.has_sent_times and draft.is_in_doubt != is_doubted) {
     return false
   }
 

@@ -7,11 +7,18 @@ import ./user_data { Body, Coding }
 
 // What all the parts of one message have in common. A short message with a sent time is handled as
 // one of one part, with no reference, so that its copies are dropped too.
-pub data Label { sender_key: List<u8>, reference: u16?, is_wide: Bool, total: u8, coding: Coding }
+pub data Label {
+  sender_key: List<u8>,
+  reference: u16?,
+  is_wide: Bool,
+  total: u8,
+  coding: Coding,
+  has_sent_times: Bool,
+}
 
 // One part of a long message. A retransmission equals the original.
 pub data Segment { label: Label, sent_at: Int? = none, number: u8, body: Body }
-  where 1 <= number <= label.total
+  where 1 <= number <= label.total and label.has_sent_times == (sent_at is not none)
 
 // Many messages with sent times may wait under one label, so each has a serial number, which rises
 // in the order that they began. Only one without sent times may, and it has none.
@@ -30,11 +37,10 @@ pub type Draft {
   pub readonly sent: Span?,        // From the first of its parts to be sent to the last.
   pub readonly segments: List<Segment>,
 }
-  // Parts from different senders are never joined.
+  // Parts from different senders are never joined, and nor are parts with a sent time and without.
   claim every segment in @segments { segment.label == @label }
   claim key_of(@sender) == @label.sender_key
-  // Nor are parts with a sent time and parts without.
-  claim every segment in @segments { (segment.sent_at is none) == (@serial is none) }
+  claim @label.has_sent_times == (@serial is not none)
   claim every segment in @segments {
     if segment.sent_at is some(at) { @sent is some(span) and span.earliest <= at <= span.latest }
   }
@@ -48,7 +54,7 @@ pub type Draft {
   }
 
 pub fn Draft.new(take label: Label, sender: [u8], began_at: Int, serial: Int? = none) -> Draft {
-  proved require key_of(sender) == label.sender_key
+  proved require key_of(sender) == label.sender_key, label.has_sent_times == (serial is not none)
 
   Draft {
     label,
@@ -64,13 +70,9 @@ pub fn Draft.new(take label: Label, sender: [u8], began_at: Int, serial: Int? = 
 
 pub fn Draft.id(self) -> DraftId { DraftId { label: @label, serial: @serial } }
 
-pub fn Draft.has_sent_times(self) -> Bool { @serial is not none }
-
 // The part belongs with this message, and was sent within the spread of every part in it.
 pub spec fn Draft.fits(self, segment: Segment, spread: Int) -> Bool {
-  segment.label == @label
-    and (segment.sent_at is none) == (@serial is none)
-    and every held in @segments { are_sent_within(spread, held, segment) }
+  segment.label == @label and every held in @segments { are_sent_within(spread, held, segment) }
 }
 
 pub spec fn are_sent_within(spread: Int, a: Segment, b: Segment) -> Bool {
@@ -87,7 +89,6 @@ pub fn Draft.has(self, number: u8) -> Bool { @segments.any(segment => segment.nu
 
 pub fn Draft.add(edit self, take segment: Segment, arrived_at: Int) {
   proved require segment.label == @label, not @has(segment.number)
-  proved require (segment.sent_at is none) == (@serial is none)
 
   // Nothing is overwritten.
   claim @segments.size == old @segments.size + 1 and @segments.has(segment)

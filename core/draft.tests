@@ -4,7 +4,15 @@ import ./user_data { Languages }
 fn draft_of(total: u8, parts: [(u8, Str)]) -> Draft {
   require Set.of(parts.map(part => part.0)).size == parts.size
 
-  label = Label { sender_key: "700000001", reference: 7, is_wide: false, total, coding: :seven_bit }
+  label = Label {
+    sender_key: "700000001",
+    reference: 7,
+    is_wide: false,
+    total,
+    coding: :seven_bit,
+    has_sent_times: false,
+  }
+
   var draft = Draft(label, "254700000001", 0)
   for (number, codes) in parts {
     body = Body { languages: Languages {}, codes: codes.bytes }

@@ -1,7 +1,15 @@
 import ./user_data { Body, Languages }
 
 fn part(number: u8, sent_at: Int?) -> Segment {
-  label = Label { sender_key: "ann", reference: 7, is_wide: false, total: 9, coding: :seven_bit }
+  label = Label {
+    sender_key: "ann",
+    reference: 7,
+    is_wide: false,
+    total: 9,
+    coding: :seven_bit,
+    has_sent_times: sent_at is not none,
+  }
+
   Segment { label, sent_at, number, body: Body { languages: Languages {}, codes: [] } }
 }
 
@@ -9,7 +17,7 @@ fn part(number: u8, sent_at: Int?) -> Segment {
 fn drafts_of(sent_times: [List<Int>]) -> Drafts {
   var drafts = Drafts.new()
   for serial, times in sent_times {
-    var draft = Draft(part(1, none).label, "ann", 0, serial)
+    var draft = Draft(part(1, 0).label, "ann", 0, serial)
     for i, time in times { draft.add(part(u8(i + 1), time), 0) }
     drafts.add(draft)
   }

@@ -59,7 +59,7 @@ fn mark_of(segment: Segment) -> Mark? {
 // Returns true if a part that isn't one of the draft's was sent within the spread of one that is,
 // and its memory hadn't lapsed when the draft began.
 pub fn History.has_rival(self, draft: Draft, spread: Int) -> Bool {
-  claim if result { draft.has_sent_times() and draft.label.total > 1 }
+  claim if result { draft.label.has_sent_times and draft.label.total > 1 }
 
   some(sent) = draft.sent else return false
   own = draft.segments.filter_map(mark_of)
