@@ -7,13 +7,13 @@ must only panic explicitly
 part terms, laws
 
 import ./core/alphabet { Alphabet, BadTables, Table }
+import ./core/doubts { Doubts }
 import ./core/draft { Draft, DraftId, Fragment, Label, Segment, are_sent_within }
 import ./core/drafts { Drafts }
 import ./core/history { History }
-import ./core/recent { Recent }
 import ./core/senders { key_of }
 import ./core/times { Deadline, SteadyClock, end_of_time, is_within }
-import ./core/user_data { Body, Place, Refusal, UserData }
+import ./core/user_data { Place, Refusal, UserData }
 
 pub data Settings {
   // How long a message waits for its other parts, from when its first one arrives.
@@ -85,8 +85,6 @@ pub data Receipt {
 // A timer isn't removed when its draft ends early, and is ignored when it comes up.
 data Timer { began_at: Int, id: DraftId }
 
-data Retransmission { body: Body, arrived_at: Int }
-
 fn is_earlier(a: Timer, b: Timer) -> Bool { a.began_at < b.began_at }
 
 pub type Joiner {
@@ -97,9 +95,7 @@ pub type Joiner {
   next_serial: Int = 0,
   timers: Heap<Timer> = Heap(),
   accepted: History = History.new(),
-  // These two are only for parts without sent times.
-  in_doubt: Recent<Label, ()> = Recent.new(),
-  dropped: Recent<(Label, u8), Retransmission> = Recent.new(),  // The latest for each number.
+  doubts: Doubts,
   // The draft behind each message with a reference or a sent time that has ever been returned. Only
   // proofs see this.
   returned: ProofOnly<List<Draft>> = proof_only([]),
@@ -138,7 +134,12 @@ export fn Joiner.new(settings: Settings, tables: [Table]) -> Joiner fails BadSet
   if settings.remember_ms < settings.wait_ms { fail :remember_less_than_wait }
   if settings.spread_ms < 0 { fail :negative_spread }
   alphabet = Alphabet(tables) catch problem { fail :tables(problem) }
-  Joiner { settings, alphabet, clock: SteadyClock(settings.wait_ms) }
+  Joiner {
+    settings,
+    alphabet,
+    clock: SteadyClock(settings.wait_ms),
+    doubts: Doubts(settings.wait_ms),
+  }
 }
 
 // Takes one part, after expiring what was due when it arrived. A part that's refused changes
@@ -278,7 +279,7 @@ export fn Joiner.push(edit self, part: Part) -> Receipt fails Refusal {
 
   is_retransmission = @is_retransmission(segment, now)
   if is_retransmission {
-    @set_aside(segment, now)
+    @doubts.note_copy(segment, now, @drafts)
   } else {
     messages.append(@accept(segment, part.sender, now))
   }
@@ -303,8 +304,7 @@ export fn Joiner.expire(edit self, now_ms: Int) -> List<Message> {
   // No message that's still waiting began before that, so its rivals are kept too.
   earliest = i128(@clock.follow(now_ms)) - @settings.wait_ms
   @accepted.sweep(earliest)
-  @in_doubt.sweep(earliest)
-  @dropped.sweep(earliest)
+  @doubts.sweep(earliest)
   messages
 }
 
@@ -389,22 +389,7 @@ fn Joiner.is_retransmission(self, segment: Segment, now: Int) -> Bool {
   claim result == @has_seen(segment, now)
 
   until = @accepted.until(segment) else return false
-  now < until or @is_waiting(segment)
-}
-
-fn Joiner.is_waiting(self, segment: Segment) -> Bool { @drafts.hold(segment, @settings.spread_ms) }
-
-fn Joiner.set_aside(edit self, take segment: Segment, now: Int) {
-  // A sent time shows that it really is a copy.
-  if segment.label.has_sent_times { return }
-
-  // This may belong to a new message that's partly the same as an old one. If so, its other parts
-  // are left with a gap, which a third message could fill.
-  if segment.label.total > 1 and not @is_waiting(segment) { @doubt(segment.label, now) }
-
-  // It may suit a draft that begins up to one wait later. It isn't swept while such a draft waits.
-  Segment { label, sent_at: _, number, body } = take segment
-  @dropped.put((label, number), Retransmission { body, arrived_at: now }, @deadline(now))
+  now < until or @drafts.hold(segment, @settings.spread_ms)
 }
 
 // Returns why `draft` has to end, if a part with this number and time begins a new message.
@@ -490,7 +475,7 @@ fn Joiner.accept(edit self, take segment: Segment, sender: [u8], now: Int) -> Li
   }
 
   prove not draft.segments.has(segment)
-  if not segment.label.has_sent_times and @in_doubt.has(segment.label, now) { draft.doubt() }
+  if @doubts.cover(segment.label, now) { draft.doubt() }
   draft.add(segment, now)
 
   // The part fitted and came in time, so the draft still meets the joiner's claims.
@@ -527,14 +512,7 @@ fn Joiner.finish(edit self, draft: Draft) -> Message {
   text = draft.text(@alphabet)
   if not draft.is_in_doubt { return message_of(draft, :whole(text)) }
 
-  if not draft.label.has_sent_times {
-    // If this is a mix, then the part that it displaced is still to come, and could spoil the next.
-    @doubt(draft.label, draft.latest_at)
-
-    // Several parts agree on this time, where a single stamp could be far in the past by mistake.
-    @cut_endless_doubt(draft.label, draft.latest_at)
-  }
-
+  @doubts.note_doubtful(draft)
   message_of(draft, :doubtful(text))
 }
 
@@ -545,44 +523,10 @@ fn Joiner.give_up(edit self, draft: Draft, cause: Cause, ended_at: Deadline) -> 
   claim has_gaps(result) and ended_by(result, cause)
 
   @returned = proof_only(@returned + [draft])
-  if not draft.label.has_sent_times { @doubt(draft.label, max(ended_at, draft.latest_at)) }
+  @doubts.note_incomplete(draft, ended_at)
   fragments = draft.fragments(@alphabet)
-  incomplete = Incomplete { cause, gaps: draft.gaps(), fragments, guess: @guess(draft) }
-  message_of(draft, :incomplete(incomplete))
-}
-
-fn Joiner.guess(self, draft: Draft) -> Text? {
-  claim if draft.label.has_sent_times { result is none }
-
-  if draft.label.has_sent_times { return none }
-
-  var filled = copy draft
-  gaps = draft.gaps()
-  for at, number in gaps {
-    invariant every n: u8 { filled.lacks(n) == gaps[at..].has(n) }
-
-    dropped = try @dropped.get((draft.label, number), draft.began_at)
-    if not is_within(@settings.wait_ms, draft.began_at, dropped.arrived_at) { return none }
-    filled.add(Segment { label: draft.label, number, body: dropped.body }, dropped.arrived_at)
-  }
-
-  filled.text(@alphabet)
-}
-
-// Allows one more wait for stray parts, unless a longer doubt stands.
-fn Joiner.doubt(edit self, label: Label, from: Deadline) {
-  until = i128(from) + @settings.wait_ms
-  @in_doubt.put(label, (), max(until, @in_doubt.until(label) else until))
-}
-
-// A flush can make a doubt last two waits, and time can then step back by one. Any that's longer
-// still came from a time far in the future, and would never lapse. It may have taken the place of a
-// true one, so enough is left for the strays of a part that's stamped up to a wait after `now`.
-fn Joiner.cut_endless_doubt(edit self, label: Label, now: Int) {
-  wait = i128(@settings.wait_ms)
-  if @in_doubt.until(label) is some(until) and until > now + 3 * wait {
-    @in_doubt.put(label, (), now + 2 * wait)
-  }
+  guess = @doubts.guess(draft, @alphabet)
+  message_of(draft, :incomplete(Incomplete { cause, gaps: draft.gaps(), fragments, guess }))
 }
 
 fn message_of(draft: Draft, take content: Content) -> Message {

@@ -5,7 +5,7 @@ import ./tests/calls { brief, new_joiner, send }
 
 // How many entries each of the joiner's stores holds.
 fn Joiner.held(self) -> List<Int> {
-  [@drafts.by_id.size, @timers.size, @accepted.size(), @in_doubt.size(), @dropped.size()]
+  [@drafts.by_id.size, @timers.size, @accepted.size()] + @doubts.sizes()
 }
 
 test "memory stays level under a steady stream, and is all freed once that stops" {

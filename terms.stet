@@ -181,7 +181,7 @@ spec fn Joiner.placed(
     return false
   }
 
-  is_doubted = joined?.is_in_doubt == true or @in_doubt.has(segment.label, now)
+  is_doubted = joined?.is_in_doubt == true or @doubts.cover(segment.label, now)
   if not is_rest_unchanged
       or (not segment.label.has_sent_times and draft.is_in_doubt != is_doubted) {
     return false
