@@ -13,7 +13,7 @@ import ./core/drafts { Drafts }
 import ./core/history { History }
 import ./core/senders { key_of }
 import ./core/times { Deadline, SteadyClock, end_of_time, is_within }
-import ./core/user_data { Place, Refusal, UserData }
+import ./core/user_data { Body, Coding, Place, Refusal, UserData }
 
 pub data Settings {
   // How long a message waits for its other parts, from when its first one arrives.
@@ -96,8 +96,7 @@ pub type Joiner {
   timers: Heap<Timer> = Heap(),
   accepted: History = History.new(),
   doubts: Doubts,
-  // The draft behind each message with a reference or a sent time that has ever been returned. Only
-  // proofs see this.
+  // The draft behind each message with a reference that has ever been returned. Only proofs see it.
   returned: ProofOnly<List<Draft>> = proof_only([]),
 }
   claim 0 < @settings.wait_ms <= @settings.remember_ms and @settings.spread_ms >= 0
@@ -168,9 +167,12 @@ export fn Joiner.push(edit self, part: Part) -> Receipt fails Refusal {
     }
   }
 
-  // A part that isn't dropped joins the first message that it fits or begins one, and so is in one
-  // more message than it was. Each message that stops waiting is in the receipt.
-  claim if succeeds and segment_of(part, parsed) is some(segment) and not result.is_retransmission {
+  // A numbered part that isn't dropped joins the first message that it fits or begins one, and so
+  // is in one more message than it was. Each message that stops waiting is in the receipt.
+  claim if succeeds
+      and parsed.place is not none
+      and segment_of(part, parsed) is some(segment)
+      and not result.is_retransmission {
     @accounts_for(old self, result.messages)
       and @gained(old self, segment)
       and every earlier: Draft? {
@@ -210,62 +212,30 @@ export fn Joiner.push(edit self, part: Part) -> Receipt fails Refusal {
     @gave_up(old self, result.messages, arrival, :expired)
   }
 
-  // A part with no reference comes back whole at once, after the messages that were due, unless it
-  // has a sent time and is dropped.
+  // A short message comes back whole at once, after the messages that were due, unless it has a
+  // sent time and is dropped.
   claim if succeeds and parsed.place is none and not result.is_retransmission {
     result.messages.last() is some(last)
       and reports_unnumbered(@alphabet, last, part, parsed)
-      and every message in result.messages[..result.messages.size - 1] {
-        ended_by(message, :expired)
-      }
-  }
-
-  claim if succeeds and segment_of(part, parsed) is none {
-    not result.is_retransmission
       and @gave_up(old self, result.messages[..result.messages.size - 1], arrival, :expired)
   }
 
-  UserData { coding, place, body } =
-    user_data.read(part.coding_scheme, part.has_header, part.user_data)
+  claim if succeeds and segment_of(part, parsed) is none { not result.is_retransmission }
+
+  data = user_data.read(part.coding_scheme, part.has_header, part.user_data)
   if part.sender.is_empty() { fail :no_sender }
-  if not @alphabet.knows(body.languages) { fail :unknown_language }
+  if not @alphabet.knows(data.body.languages) { fail :unknown_language }
 
   now = part.arrived_at_ms
   var messages = @expire(now)
   spec expired = messages
 
-  // With neither of these, there's no telling a retransmission from the same words sent twice.
-  if place is none and part.sent_at_ms is none {
-    content = Content.whole(@alphabet.decode(coding, [body]))
-    messages.push(Message {
-      sender: part.sender,
-      reference: none,
-      total: 1,
-      began_at_ms: now,
-      content,
-      sent_at_ms: none,
-    })
-
-    return Receipt { is_retransmission: false, messages }
-  }
-
-  label = Label {
-    sender_key: key_of(part.sender),
-    reference: place?.reference,
-    is_wide: place?.is_wide else false,
-    total: place?.total else 1,
-    coding,
-    has_sent_times: part.sent_at_ms is not none,
-  }
-
-  segment = Segment { label, sent_at: part.sent_at_ms, number: place?.number else 1, body }
-  prove segment_of(part, parsed) == segment
-
   // Expiring took just the drafts that were due, so the part meets what the claims say it does.
   prove every id: DraftId { @waiting_at(id, now) == (old self).waiting_at(id, now) }
-  prove @has_seen(segment, now) == (old self).has_seen(segment, now)
-  prove every earlier: Draft? {
-    if (old self).is_first_fit(earlier, segment, now) { @is_first_fit(earlier, segment, now) }
+  prove if segment_of(part, parsed) is some(segment) {
+    @has_seen(segment, now) == (old self).has_seen(segment, now) and every earlier: Draft? {
+      if (old self).is_first_fit(earlier, segment, now) { @is_first_fit(earlier, segment, now) }
+    }
   }
 
   // Those drafts' messages stay in the receipt, whatever is added to it.
@@ -277,11 +247,20 @@ export fn Joiner.push(edit self, part: Part) -> Receipt fails Refusal {
     }
   }
 
-  is_retransmission = @is_retransmission(segment, now)
-  if is_retransmission {
-    @doubts.note_copy(segment, now, @drafts)
+  var is_retransmission = false
+  if data.place is none {
+    match @accept_short(part, data) {
+      some(message) => messages.push(message)
+      none => is_retransmission = true
+    }
   } else {
-    messages.append(@accept(segment, part.sender, now))
+    segment = Segment(part.sender, part.sent_at_ms, data)
+    is_retransmission = @is_retransmission(segment, now)
+    if is_retransmission {
+      @doubts.note_copy(segment, now, @drafts)
+    } else {
+      messages.append(@accept(segment, part.sender, now))
+    }
   }
 
   prove expired.is_prefix_of(messages)
@@ -390,6 +369,38 @@ fn Joiner.is_retransmission(self, segment: Segment, now: Int) -> Bool {
 
   until = @accepted.until(segment) else return false
   now < until or @drafts.hold(segment, @settings.spread_ms)
+}
+
+// Returns a short message, which is whole at once and needs no draft, or none if it's a copy.
+fn Joiner.accept_short(edit self, part: Part, take data: UserData) -> Message? {
+  proved require data.place is none
+  proved require every _, draft in @drafts.by_id { not @is_due(draft, part.arrived_at_ms) }
+
+  // With no sent time, there's no telling a retransmission from the same words sent twice.
+  if part.sent_at_ms is none { return @short_message(part, data.coding, take data.body) }
+
+  now = part.arrived_at_ms
+  segment = Segment(part.sender, part.sent_at_ms, data)
+  if @is_retransmission(segment, now) { return none }
+  @accepted.remember(segment, i128(now) + @settings.remember_ms)
+
+  // This timer ends nothing, but messages that began together would expire in another order if the
+  // heap didn't hold it.
+  Segment { label, sent_at: _, number: _, body } = take segment
+  coding = label.coding
+  @timers.push(Timer { began_at: now, id: DraftId { label, serial: none } }, is_earlier)
+  @short_message(part, coding, body)
+}
+
+fn Joiner.short_message(self, part: Part, coding: Coding, take body: Body) -> Message {
+  Message {
+    sender: part.sender,
+    reference: none,
+    total: 1,
+    began_at_ms: part.arrived_at_ms,
+    content: :whole(@alphabet.decode(coding, [body])),
+    sent_at_ms: part.sent_at_ms,
+  }
 }
 
 // Returns why `draft` has to end, if a part with this number and time begins a new message.

@@ -54,9 +54,9 @@ pub fn a_copy_is_dropped(
   proof_only(again.is_retransmission and every message in again.messages { has_gaps(message) })
 }
 
-// Take any calls on a new joiner, and then a flush. Each message that came back with a reference or
-// a sent time reports one draft, and those drafts hold a part just as many times as it was
-// accepted.
+// Take any calls on a new joiner, and then a flush. Each message that came back with a reference
+// reports one draft, and those drafts hold a numbered part just as many times as it was accepted.
+// A short message never waits, and `push` claims that it comes back at once.
 pub fn no_part_vanishes(
   settings: Settings,
   tables: [Table],
@@ -77,11 +77,10 @@ pub fn no_part_vanishes(
       :push(part) => {
         receipt = joiner.push(part) catch _ { continue }
         spec parsed = user_data.read(part.coding_scheme, part.has_header, part.user_data)
+        spec is_short = parsed.place is none and not receipt.is_retransmission
         spec is_accepted = segment_of(part, parsed) == segment and not receipt.is_retransmission
-        spec times_accepted += if is_accepted { 1 } else { 0 }
-        spec numbered += receipt.messages[
-          ..receipt.messages.size - if segment_of(part, parsed) is none { 1 } else { 0 }
-        ]
+        spec times_accepted += if is_accepted and not is_short { 1 } else { 0 }
+        spec numbered += receipt.messages[..receipt.messages.size - if is_short { 1 } else { 0 }]
       }
       :expire(now) => {
         messages = joiner.expire(now)

@@ -1,12 +1,11 @@
-// A long message whose parts are still arriving.
+// A message with a reference, as it's put together from its numbered parts.
 
 import ./alphabet { Alphabet }
 import ./senders { key_of }
 import ./times { Span }
-import ./user_data { Body, Coding }
+import ./user_data { Body, Coding, UserData }
 
-// What all the parts of one message have in common. A short message with a sent time is handled as
-// one of one part, with no reference, so that its copies are dropped too.
+// What all the parts of one message have in common.
 pub data Label {
   sender_key: List<u8>,
   reference: u16?,
@@ -16,9 +15,24 @@ pub data Label {
   has_sent_times: Bool,
 }
 
-// One part of a long message. A retransmission equals the original.
+// A part as the joiner compares and remembers it, so a retransmission equals the original. A short
+// message with a sent time is remembered as part 1 of 1, with no reference.
 pub data Segment { label: Label, sent_at: Int? = none, number: u8, body: Body }
   where 1 <= number <= label.total and label.has_sent_times == (sent_at is not none)
+
+pub fn Segment.new(sender: [u8], sent_at: Int?, take parsed: UserData) -> Segment {
+  UserData { coding, place, body } = take parsed
+  label = Label {
+    sender_key: key_of(sender),
+    reference: place?.reference,
+    is_wide: place?.is_wide else false,
+    total: place?.total else 1,
+    coding,
+    has_sent_times: sent_at is not none,
+  }
+
+  Segment { label, sent_at, number: place?.number else 1, body }
+}
 
 // Many messages with sent times may wait under one label, so each has a serial number, which rises
 // in the order that they began. Only one without sent times may, and it has none.
