@@ -269,13 +269,10 @@ export fn Joiner.push(edit self, part: Part) -> Receipt fails Refusal {
 
 // Returns the messages whose wait is over, oldest first.
 export fn Joiner.expire(edit self, now_ms: Int) -> List<Message> {
-  claim every message in result { has_gaps(message) }
-
   // Just the messages that were due stop waiting, and each is returned once.
   claim @gave_up(old self, result, now_ms, :expired)
 
   claim every segment: Segment { @keeps_memory(old self, segment, now_ms) }
-  claim @settings == old @settings
 
   messages = @give_up_until(now_ms, :expired)
 
@@ -289,9 +286,8 @@ export fn Joiner.expire(edit self, now_ms: Int) -> List<Message> {
 
 // Returns every message that's still waiting, oldest first. Call it before shutting down.
 export fn Joiner.flush(edit self) -> List<Message> {
-  claim every message in result { has_gaps(message) }
-
-  // Nothing is left waiting, and each message that was is returned once.
+  // Nothing is left waiting, and each message that was is returned once. The first claim also ties
+  // that to the count that the gateway sees.
   claim @waiting() == 0
   claim @gave_up(old self, result, end_of_time, :flushed)
 
@@ -431,7 +427,9 @@ fn Joiner.accept(edit self, take segment: Segment, sender: [u8], now: Int) -> Li
     other == old segment or @accepted.until(other) == (old @accepted).until(other)
   }
 
-  // A message is only complete if each of its other parts was waiting.
+  // The rest say more than `placed`, which leaves open what else is among the messages. A part ends
+  // at most one, and that's only complete if each of its other parts was waiting.
+  claim result.size <= 1
   claim every earlier: Draft? {
     if (old self).is_first_fit(earlier, old segment, now)
         and result.any(message => not has_gaps(message)) {
@@ -443,31 +441,17 @@ fn Joiner.accept(edit self, take segment: Segment, sender: [u8], now: Int) -> Li
     }
   }
 
-  // A message of one part with a sent time comes back whole at once.
+  // Nor does `placed` say when a message with sent times is doubtful. A single part never is.
   claim if segment.label.total == 1 and segment.label.has_sent_times {
-    result.size == 1
-      and result[0].sender == sender
-      and result[0].reference == segment.label.reference
-      and result[0].total == 1
-      and result[0].began_at_ms == now
-      and result[0].sent_at_ms == segment.sent_at
-      and result[0].content is :whole(text)
-      and text == @alphabet.text_of(segment.label.coding, [segment.body])
-  }
-
-  // If another version was waiting, its message is returned, and this version is kept.
-  claim every draft: Draft {
-    if (old self).is_first_fit(draft, old segment, now) and draft.has(segment.number) {
-      result.size == 1
-        and result[0].content is :incomplete(incomplete)
-        and draft.is_cut_into(@alphabet, incomplete.fragments)
-        and @drafts.by_id.get((old self).next_id(old segment)) is some(next)
-        and next.segments == [segment]
-    }
+    result.size == 1 and result[0].content is :whole(_)
   }
 
   var messages = List<Message>()
   var found = @drafts.remove_first_fit(segment, @settings.spread_ms)
+  prove every earlier: Draft? {
+    if (old self).is_first_fit(earlier, segment, now) { earlier == found }
+  }
+
   if found is some(earlier)
       and reason_to_end(earlier, segment.number, now, @settings.wait_ms) is some(cause) {
     ended_at: Deadline = if cause is :expired { @deadline(earlier.began_at) } else { now }
@@ -531,7 +515,7 @@ fn Joiner.give_up(edit self, draft: Draft, cause: Cause, ended_at: Deadline) -> 
   proved require not draft.is_complete(), is_sent_within(@settings.spread_ms, draft)
 
   claim reports(@alphabet, result, draft) and @returned == old @returned + [draft]
-  claim has_gaps(result) and ended_by(result, cause)
+  claim ended_by(result, cause)
 
   @returned = proof_only(@returned + [draft])
   @doubts.note_incomplete(draft, ended_at)

@@ -144,10 +144,7 @@ spec fn Joiner.next_id(self, segment: Segment) -> DraftId {
 }
 
 // The part was added to `earlier`, the draft that it went to, if there's room and time for it
-// there. Otherwise it began a new draft, and `earlier` is among the messages, with the reason.
-// Either way, no other draft is disturbed, and a part with no sent time that comes while its
-// reference is in doubt puts its draft in doubt. Only a new draft takes the part's form of
-// `sender`.
+// there. Otherwise it ended `earlier`, and began a new draft. No other draft is disturbed.
 spec fn Joiner.placed(
   self,
   start: Joiner,
@@ -157,50 +154,81 @@ spec fn Joiner.placed(
   earlier: Draft?,
   messages: [Message],
 ) -> Bool {
-  is_in_time = earlier is some(it) and (it.began_at - now).abs() < @settings.wait_ms
-  joined = if is_in_time and earlier is some(it) and not it.has(segment.number) {
+  joined = if earlier is some(it) and @cause_of_end(it, segment, now) is none {
     earlier
   } else {
     none
   }
 
   id = joined?.id() else start.next_id(segment)
-  is_rest_unchanged = every other: DraftId {
-    other == id
-      or @drafts.by_id.get(other)
-        == if earlier?.id() == other { none } else { start.waiting_at(other, now) }
+  draft = @waiting_or_completed(id, messages) else return false
+
+  @left_the_rest(start, id, earlier?.id(), now)
+    and @is_doubted_rightly(draft, joined, segment.label, now)
+    and match joined {
+      some(before) => has_grown_by(segment, before, draft)
+      none => is_begun_by(segment, sender, now, draft) and @ended(earlier, segment, now, messages)
+    }
+}
+
+// Why a part can't be added to the draft that it goes to, or none if it can.
+spec fn Joiner.cause_of_end(self, draft: Draft, segment: Segment, now: Int) -> Cause? {
+  if (draft.began_at - now).abs() >= @settings.wait_ms { return :expired }
+  if draft.has(segment.number) { :conflict(segment.number) } else { none }
+}
+
+// The draft with this id if it's waiting, or else the last to be returned, if that was complete.
+spec fn Joiner.waiting_or_completed(self, id: DraftId, messages: [Message]) -> Draft? {
+  if @drafts.by_id.get(id) is some(waiting) { return waiting }
+
+  draft = try @returned.last()
+  last = try messages.last()
+  if reports(@alphabet, last, draft) and not has_gaps(last) { draft } else { none }
+}
+
+// Apart from the draft that `took` the part, just the one that it `met` and those that were due
+// have stopped waiting, and the others haven't changed.
+spec fn Joiner.left_the_rest(self, start: Joiner, took: DraftId, met: DraftId?, now: Int) -> Bool {
+  every id: DraftId {
+    id == took or @drafts.by_id.get(id) == if met == id { none } else { start.waiting_at(id, now) }
   }
+}
 
-  // If it isn't waiting, then it was the last to be returned, and complete.
-  found = @drafts.by_id.get(id) else @returned.last()
-  draft = found else return false
-  if not @drafts.by_id.has(id)
-      and not (messages.last() is some(last)
-        and reports(@alphabet, last, draft)
-        and not has_gaps(last)) {
-    return false
+// Without sent times, a draft is in doubt just if it was `before`, or its reference now is.
+spec fn Joiner.is_doubted_rightly(
+  self,
+  draft: Draft,
+  before: Draft?,
+  label: Label,
+  now: Int,
+) -> Bool {
+  label.has_sent_times
+    or draft.is_in_doubt == (before?.is_in_doubt == true or @doubts.cover(label, now))
+}
+
+// The draft has gained just this part, and keeps its form of the sender and its start.
+spec fn has_grown_by(segment: Segment, before: Draft, draft: Draft) -> Bool {
+  draft.sender == before.sender and draft.began_at == before.began_at and every held: Segment {
+    draft.segments.has(held) == (before.segments.has(held) or held == segment)
   }
+}
 
-  is_doubted = joined?.is_in_doubt == true or @doubts.cover(segment.label, now)
-  if not is_rest_unchanged
-      or (not segment.label.has_sent_times and draft.is_in_doubt != is_doubted) {
-    return false
-  }
+spec fn is_begun_by(segment: Segment, sender: [u8], now: Int, draft: Draft) -> Bool {
+  draft.sender == sender and draft.began_at == now and draft.segments == [segment]
+}
 
-  if joined is some(before) {
-    return draft.sender == before.sender
-      and draft.began_at == before.began_at
-      and every held: Segment {
-        draft.segments.has(held) == (before.segments.has(held) or held == segment)
-      }
-  }
-
-  is_new = draft.sender == sender and draft.began_at == now and draft.segments == [segment]
-  some(before) = earlier else return is_new
-
-  cause = if is_in_time { Cause.conflict(segment.number) } else { :expired }
-  is_new and any message in messages {
-    reports(@alphabet, message, before) and ended_by(message, cause)
+// The draft that couldn't take the part, if there was one, is among the messages, with the reason.
+spec fn Joiner.ended(
+  self,
+  earlier: Draft?,
+  segment: Segment,
+  now: Int,
+  messages: [Message],
+) -> Bool {
+  some(draft) = earlier else return true
+  cause = @cause_of_end(draft, segment, now) else return false
+  any message in messages {
+    reports(@alphabet, message, draft) and ended_by(message, cause)
   }
 }
 

@@ -21,6 +21,9 @@ pub type Doubts {
   dropped: Recent<(Label, u8), Retransmission>,  // The latest for each number.
 }
   claim @wait > 0
+  claim every label: Label {
+    if label.has_sent_times { @in_doubt.until(label) is none }
+  }
 
 pub fn Doubts.new(wait: Int) -> Doubts {
   proved require wait > 0
@@ -53,6 +56,10 @@ pub fn Doubts.note_incomplete(edit self, draft: Draft, ended_at: Deadline) {
 // Takes a message that ended as doubtful. If it's a mix, then the part that it displaced is still
 // to come, and could spoil the next.
 pub fn Doubts.note_doubtful(edit self, draft: Draft) {
+  claim every now: Int {
+    if now <= draft.latest_at and not draft.label.has_sent_times { @cover(draft.label, now) }
+  }
+
   @cast(draft.label, draft.latest_at)
 
   // Several parts agree on this time, where a single stamp could be far in the past by mistake.
