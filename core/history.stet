@@ -41,6 +41,7 @@ pub fn History.sweep(edit self, now: i128) {
       or (@until(segment) is none and (old self).until(segment) is some(until) and until <= now)
   }
 
+  if @size() == 0 { return }
   for _ in 0..sweep_size {
     segment = @parts.sweep_one(now) else continue
     mark = mark_of(segment) else continue

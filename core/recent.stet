@@ -38,6 +38,7 @@ pub fn Recent.sweep<K: Key + Owned + Copy, V: Owned>(edit self, now: i128) {
       or (@until(key) is none and (old self).until(key) is some(until) and until <= now)
   }
 
+  if @entries.is_empty() { return }
   for _ in 0..sweep_size { _ = @sweep_one(now) }
 }
 

@@ -119,7 +119,7 @@ fn unpack(packed: [u8], start: Int, end: Int) -> List<u8> {
     bit = (start + i) * 7
 
     // A septet that ends in the byte where it starts takes nothing from the next.
-    pair = Int(packed[bit / 8]) + Int(packed[(bit + 6) / 8]) * 256
-    u8((pair >> (bit % 8)) & 0x7f)
+    pair = Int(packed[bit >> 3]) + Int(packed[(bit + 6) >> 3]) * 256
+    u8((pair >> (bit & 7)) & 0x7f)
   })
 }
